@@ -1,0 +1,73 @@
+// Turns each reviewer's hand into a set of copies: adds the repeats, fixes the order, and draws a
+// code for each copy.
+import ./dealing { Hand, shuffle }
+
+// Consonants spell no words, look like no number or date to a spreadsheet, and sort in the same way
+// in every file manager.
+const code_letters = "BCDFGHJKLMNPQRSTVWXZ"
+const code_size = 8
+
+pub data CodedCopy { code: Text, sample: Int }
+
+// One reviewer's copies, in the order of their codes.
+pub type ReviewSet = List<CodedCopy>
+
+// A reviewer has only this many samples, which is fewer than the repeats that were asked for.
+pub data TooFewToRepeat { samples: Int }
+
+// Returns a set for each reviewer. No code is used twice, even by different reviewers.
+pub fn plan(paths: [Text], reviewers: Size, reviews: Size, repeats: Size) -> List<ReviewSet> {
+  require reviews <= reviewers
+
+  var sets = List<ReviewSet>(), used = Set<Text>()
+  for hand in dealing.deal(paths, reviewers, reviews) {
+    if hand.size < repeats { fail TooFewToRepeat { samples: hand.size } }
+    samples = showing_order(hand, repeats)
+    codes = draw_codes(samples.size, edit used)
+    sets.push(List.filled_by(samples.size, at => CodedCopy {
+      code: codes[at],
+      sample: samples[at],
+    }))
+  }
+
+  sets
+}
+
+// Returns the hand in a random order, with `repeats` of its samples in it twice.
+fn showing_order(hand: Hand, repeats: Size) -> List<Int> {
+  require repeats <= hand.size
+
+  var repeated = copy hand
+  shuffle(edit repeated)
+  var samples = hand + repeated[..repeats]
+  shuffle(edit samples)
+
+  // A picture that came twice in a row would be noticed. At least a third of all orders will do,
+  // unless there's no other sample to put in between.
+  while hand.size > 1 and has_repeat_in_a_row(samples) { shuffle(edit samples) }
+  samples
+}
+
+fn has_repeat_in_a_row(samples: [Int]) -> Bool {
+  any at in 1..samples.size { samples[at - 1] == samples[at] }
+}
+
+// Returns `count` codes that weren't in `used`, sorted. They're drawn without any sight of the
+// samples, so they can't say anything about them.
+fn draw_codes(count: Size, edit used: Set<Text>) -> List<Text> {
+  var codes = List<Text>()
+  while codes.size < count {
+    code = random_code()
+    if used.has(code) { continue }
+    used.add(code)
+    codes.push(code)
+  }
+
+  codes.sorted()
+}
+
+fn random_code() -> Text {
+  var code = ""
+  for _ in 0..code_size { code.push(code_letters[Random.below(code_letters.size)]) }
+  code
+}
