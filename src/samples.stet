@@ -1,0 +1,67 @@
+// Reads the labeled tree, and decides which of its files may be dealt.
+import io
+import sha256
+import ./labels { Finding, Labels }
+
+// `path` is relative to the top of the tree.
+pub data Sample { path: Text, size: Size, digest: [u8; 32] }
+pub data HeldBack { path: Text, finding: Finding }
+pub data Skipped { path: Text, reason: SkipReason }
+
+pub table SkipReason | message: Str {
+  hidden             | "it's hidden"
+  special            | "it isn't a regular file"
+}
+
+pub data Survey {
+  samples: List<Sample> = [],
+  held_back: List<HeldBack> = [],
+  skipped: List<Skipped> = [],
+}
+
+// Reads every file below `tree`. This comes before the deal, so that what's held back can't leave
+// the sets uneven. It follows no link, and fails if anything can't be read.
+pub fn survey(tree: io.Folder, labels: Labels) -> Survey {
+  var found = Survey {}
+  for entry in tree.walk(enter: path => not is_hidden(path)) {
+    path = entry.name
+    if is_hidden(path) {
+      found.skipped.push(Skipped { path, reason: :hidden })
+    } else if entry.stat.kind is :file {
+      found.add_file(path, tree.read(path), labels)
+    } else if entry.stat.kind is not :folder {
+      found.skipped.push(Skipped { path, reason: :special })
+    }
+  }
+
+  found
+}
+
+fn Survey.add_file(edit self, path: Str, contents: [u8], labels: Labels) {
+  if labels.find(contents) is some(finding) {
+    @held_back.push(HeldBack { path, finding })
+  } else {
+    @samples.push(Sample { path, size: contents.size, digest: sha256.sha256(contents) })
+  }
+}
+
+fn file_name(path: Str) -> Str { path.cut_last('/').1 else path }
+
+fn is_hidden(path: Str) -> Bool { file_name(path).starts_with(".") }
+
+// Returns the ending that all the copies' names get, such as ".jpg". If the samples' own endings
+// differ, they would tell the samples apart, so this returns none.
+pub fn shared_extension(paths: [Text], labels: Labels) -> Text? {
+  extension = extension_of(try paths.first())
+  is_shared = paths.all(path => extension_of(path) == extension)
+  if is_shared and labels.find(extension) is none { extension } else { none }
+}
+
+fn extension_of(path: Str) -> Text {
+  ending = file_name(path).cut_last('.').1 else return ""
+  match ending.lower_ascii() {
+    "jpeg" => ".jpg"
+    "tiff" => ".tif"
+    other => ".{other}"
+  }
+}
