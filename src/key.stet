@@ -1,0 +1,47 @@
+// The key, which says what sample each code stands for. It's saved as CSV, with a row for each
+// copy.
+import codec
+import csv
+import ./samples { Sample }
+import ./sets { ReviewSet }
+
+pub data Row {
+  code: Text,
+  reviewer: Text,
+  sample: Text,      // its path in the labeled tree
+  repeat_of: Text?,  // for a repeat, the code under which this reviewer sees the sample first
+  sha256: Text,      // of the sample, so that it can be identified after a rename
+}
+
+pub Row is csv.Csv { is_saved = true }
+
+// Returns the key's rows for one reviewer's set.
+pub fn rows_for(reviewer: Str, set: ReviewSet, samples: [Sample]) -> List<Row> {
+  var rows = List<Row>(), first_codes = Map<Int, Text>()
+  for shown in set {
+    sample = samples[shown.sample]
+    rows.push(Row {
+      code: shown.code,
+      reviewer,
+      sample: sample.path,
+      repeat_of: first_codes.get(shown.sample),
+      sha256: codec.hex(sample.digest),
+    })
+
+    first_codes[shown.sample] = shown.code
+  }
+
+  rows
+}
+
+pub fn encode(rows: [Row]) -> Text {
+  var writer = csv.Writer.for_programs(',', line_ending: :lf)
+  writer.write_header<Row>()
+  for row in rows {
+    writer.write_record(row) catch _ { panic("any text can be written as CSV") }
+  }
+
+  writer.take_text()
+}
+
+pub fn decode(text: Str) -> List<Row> { csv.decode<Row>(text, ',') }
