@@ -10,7 +10,7 @@ pub type Labels { spellings: List<Spelling>, searcher: multi_search.Searcher }
 // A label, and the offset in a file at which it starts.
 pub data Finding { label: Text, offset: Int }
 
-pub table BadList | message: Str {
+pub table BadList | message: LogLine {
   not_text        | "it isn't UTF-8 text"
   no_labels       | "it lists no label"
   too_large       | "it's too large to search for"

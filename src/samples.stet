@@ -8,7 +8,7 @@ pub data Sample { path: Text, size: Size, digest: [u8; 32] }
 pub data HeldBack { path: Text, finding: Finding }
 pub data Skipped { path: Text, reason: SkipReason }
 
-pub table SkipReason | message: Str {
+pub table SkipReason | message: LogLine {
   hidden             | "it's hidden"
   special            | "it isn't a regular file"
 }

@@ -1,0 +1,120 @@
+// The deal command, which turns a labeled tree into reviewers' folders and a key.
+import cli
+import error
+import file_details
+import io
+import unicode
+import ./folders { Source }
+import ./key
+import ./labels { Labels }
+import ./samples { Survey }
+import ./sets { ReviewSet, TooFewToRepeat }
+
+type Reviews = Size where it >= 1
+
+pub data Options {
+  out: cli.File,      // the new folder that gets a folder for each reviewer
+  key: cli.File,      // the new file that says which sample each code stands for
+  labels: cli.File,   // a file that lists the revealing labels, one on each line
+  reviewers: Text,    // the reviewers' names, with commas between them
+  reviews: Reviews,   // how many different reviewers get each sample
+  repeats: Size = 2,  // how many samples each reviewer gets a second time
+}
+  where are_folder_names(names_in(reviewers)),
+    "a reviewer's name can't be blank, start with a dot, or have a slash or a control character",
+    are_different(names_in(reviewers)), "--reviewers names someone twice",
+    reviews <= names_in(reviewers).size, "--reviews is more than the number of reviewers"
+
+pub Options is cli.Cli {
+  out as "--out FOLDER"
+  key as "--key FILE"
+  labels as "--labels FILE"
+  reviewers as "--reviewers NAMES"
+}
+
+fn names_in(list: Str) -> List<Text> { list.split(',').map(name => Text(unicode.trim(name))) }
+
+fn are_folder_names(names: [Text]) -> Bool {
+  names.all(name => {
+    is_plain = name.char_list().all(c => c != '/' and not c.is_unsafe_to_print())
+    is_plain and not name.is_empty() and not name.starts_with(".")
+  })
+}
+
+fn are_different(names: [Text]) -> Bool {
+  Set.of(names.map(name => unicode.name_key(name))).size == names.size
+}
+
+pub fn run(tree_path: Path, options: Options) {
+  (out, key_path) = (options.out.path(), options.key.path())
+  check_places(tree_path, out, key_path)
+  listed = read_labels(options.labels.path())
+  tree = io.Folder.open_to_read(tree_path)
+  survey = samples.survey(tree, listed)
+  report_left_out(survey)
+  if survey.samples.is_empty() { fail error.other("there's no sample to deal") }
+
+  names = names_in(options.reviewers)
+  paths = survey.samples.map(sample => sample.path)
+  planned = sets.plan(paths, names.size, options.reviews, options.repeats) catch TooFewToRepeat(e) {
+    fail error.other("--repeats is too high, since a reviewer gets only {e.samples} of the samples")
+  }
+
+  extension = choose_extension(paths, listed)
+  source = Source { tree, samples: survey.samples, labels: listed, extension }
+  save_deal(out, key_path, names, planned, source)
+
+  Console.print(
+    "{paths.size.with_noun("sample", "samples")} dealt, {survey.held_back.size} held back, "
+      + "{survey.skipped.size} skipped"
+  )
+  for reviewer, name in names {
+    Console.print("{name}: {planned[reviewer].size.with_noun("copy", "copies")}")
+  }
+}
+
+fn check_places(tree: Path, out: Path, key_path: Path) {
+  if io.is_within(key_path, out) {
+    fail error.other("--key can't be inside --out, where a reviewer might get it")
+  }
+
+  for path in [out, key_path] {
+    if io.is_within(path, tree) { fail error.other("{path} can't be inside the labeled tree") }
+    if io.stat_no_follow(path) is not none { fail io.error(path, :exists) }
+  }
+}
+
+fn read_labels(path: Path) -> Labels {
+  Labels.parse(io.read(path)) catch labels.BadList(problem) {
+    fail error.other("{path}: {problem.message}")
+  }
+}
+
+fn report_left_out(survey: Survey) {
+  for file in survey.held_back {
+    Console.line("held back {file.path}: it has {file.finding.label} at byte {file.finding.offset}")
+  }
+
+  for file in survey.skipped { Console.line("skipped {file.path}: {file.reason.message}") }
+}
+
+fn choose_extension(paths: [Text], listed: Labels) -> Text {
+  samples.shared_extension(paths, listed) else {
+    Log.line("blind: the samples' extensions would give them away, so the copies have none")
+    return ""
+  }
+}
+
+fn save_deal(out: Path, key_path: Path, names: [Text], planned: [ReviewSet], source: Source) {
+  // This fails if the folder exists, so two deals can't both write to it.
+  file_details.make_folder(out, 0o700)
+  top = io.Folder.open_to_edit(out)
+  var rows = List<key.Row>()
+  for reviewer, name in names {
+    top.make_folders(name)
+    folders.write_set(top.subfolder(name), planned[reviewer], source)
+    rows.append(key.rows_for(name, planned[reviewer], source.samples))
+  }
+
+  io.save_new_private(key_path, key.encode(rows))
+}
