@@ -1,23 +1,53 @@
 // Writes one reviewer's folder.
+import file_details
 import io
 import sha256
+import system
 import ./labels { Labels }
 import ./samples { Sample }
 import ./sets { ReviewSet }
 
 const sheet_name = "grades.csv"
 
+const copy_mode = 0o444
+const sheet_mode = 0o644
+const folder_mode = 0o755
+
+// The start of 2000 in UTC. Zip files and FAT disks can't hold a time before 1980.
+const even_time_seconds = 946_684_800
+
 // All that the copies are made from.
 pub data Source { tree: io.Folder, samples: List<Sample>, labels: Labels, extension: Text }
 
-// Fills an empty folder with the set's copies, and a sheet for their grades.
+// Fills an empty folder with the set's copies and a sheet for their grades, and makes it durable.
+//
+// A file's inode number, its place on the disk, and its birth and change times can't be set. So
+// each pass goes in the order of the codes, which is random and which the reviewer knows anyway.
+// The passes are separate so that the gaps between those times don't show how long each sample took
+// to read, which would be less for a repeat.
 pub fn write_set(folder: io.Folder, set: ReviewSet, source: Source) {
-  for shown in set {
-    file = folder.create_new("{shown.code}{source.extension}", replacing: none, mode: 0o600)
-    write_copy(take file, source.read(shown.sample))
+  names = set.map(shown => "{shown.code}{source.extension}")
+  for name in names {
+    folder.create_new(name, replacing: none, mode: 0o600).close()
   }
 
+  for at, name in names { write_copy(folder, name, source.read(set[at].sample)) }
+  for name in names { even_out(folder, name, copy_mode) }
+
   folder.save_new(sheet_name, blank_sheet(set), durable: false)
+  even_out(folder, sheet_name, sheet_mode)
+  folder.sync_tree()
+
+  // This comes last because the sync lists the folder, which moves its access time.
+  even_out(folder, "", folder_mode)
+  folder.sync()
+}
+
+fn even_out(folder: io.Folder, name: Str, mode: Int) {
+  require 0 <= mode <= 0o777
+
+  time = system.FileTime.from_seconds(even_time_seconds)
+  file_details.set_metadata(folder, name, mode: mode, modified: time, accessed: time)
 }
 
 // Reads a sample again, and fails unless it's still what the survey searched and the key records.
@@ -30,7 +60,8 @@ fn Source.read(self, number: Int) -> List<u8> {
 
 // The bytes pass through this program on purpose. If the system were asked to copy the file, it
 // might share the original's blocks, and a reviewer could see that.
-fn write_copy(take file: io.File, contents: [u8]) {
+fn write_copy(folder: io.Folder, name: Str, contents: [u8]) {
+  file = folder.open_to_write(name, create: false, durable: false)
   file.add(contents)
   file.close()
 }
