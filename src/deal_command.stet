@@ -1,14 +1,13 @@
 // The deal command, which turns a labeled tree into reviewers' folders and a key.
 import cli
 import error
-import file_details
 import io
 import unicode
 import ./folders { Source }
-import ./key
 import ./labels { Labels }
 import ./samples { Survey }
-import ./sets { ReviewSet, TooFewToRepeat }
+import ./saving
+import ./sets { TooFewToRepeat }
 
 type Reviews = Size where it >= 1
 
@@ -62,7 +61,7 @@ pub fn run(tree_path: Path, options: Options) {
 
   extension = choose_extension(paths, listed)
   source = Source { tree, samples: survey.samples, labels: listed, extension }
-  save_deal(out, key_path, names, planned, source)
+  saving.save_deal(out, key_path, names, planned, source)
 
   Console.print(
     "{paths.size.with_noun("sample", "samples")} dealt, {survey.held_back.size} held back, "
@@ -76,6 +75,12 @@ pub fn run(tree_path: Path, options: Options) {
 fn check_places(tree: Path, out: Path, key_path: Path) {
   if io.is_within(key_path, out) {
     fail error.other("--key can't be inside --out, where a reviewer might get it")
+  }
+
+  if saving.is_unfinished(out) {
+    fail error.other(
+      "{out} has a deal that hasn't finished. If it was stopped, remove it and its key"
+    )
   }
 
   for path in [out, key_path] {
@@ -103,18 +108,4 @@ fn choose_extension(paths: [Text], listed: Labels) -> Text {
     Log.line("blind: the samples' extensions would give them away, so the copies have none")
     return ""
   }
-}
-
-fn save_deal(out: Path, key_path: Path, names: [Text], planned: [ReviewSet], source: Source) {
-  // This fails if the folder exists, so two deals can't both write to it.
-  file_details.make_folder(out, 0o700)
-  top = io.Folder.open_to_edit(out)
-  var rows = List<key.Row>()
-  for reviewer, name in names {
-    top.make_folders(name)
-    folders.write_set(top.subfolder(name), planned[reviewer], source)
-    rows.append(key.rows_for(name, planned[reviewer], source.samples))
-  }
-
-  io.save_new_private(key_path, key.encode(rows))
 }

@@ -3,6 +3,7 @@ import file_details
 import io
 import sha256
 import system
+import tasks
 import ./labels { Labels }
 import ./samples { Sample }
 import ./sets { ReviewSet }
@@ -31,7 +32,11 @@ pub fn write_set(folder: io.Folder, set: ReviewSet, source: Source) {
     folder.create_new(name, replacing: none, mode: 0o600).close()
   }
 
-  for at, name in names { write_copy(folder, name, source.read(set[at].sample)) }
+  for at, name in names {
+    stop_if_canceled(folder)
+    write_copy(folder, name, source.read(set[at].sample))
+  }
+
   for name in names { even_out(folder, name, copy_mode) }
 
   folder.save_new(sheet_name, blank_sheet(set), durable: false)
@@ -41,6 +46,11 @@ pub fn write_set(folder: io.Folder, set: ReviewSet, source: Source) {
   // This comes last because the sync lists the folder, which moves its access time.
   even_out(folder, "", folder_mode)
   folder.sync()
+}
+
+// Ctrl-C is only noticed at a wait, and copying small files has none.
+fn stop_if_canceled(folder: io.Folder) {
+  if not tasks.yield_now() { fail folder.error("", :canceled) }
 }
 
 fn even_out(folder: io.Folder, name: Str, mode: Int) {

@@ -1,5 +1,6 @@
 // These tests run the real main on a simulated machine.
-import server/scenarios { CommandResult, main_host, read_file, run_command, write_file }
+import sim
+import server/scenarios { CommandResult, main_host, power_loss, read_file, run_command, write_file }
 import ./key
 
 const clean_samples: List<Text> = ["in/a/1.jpg", "in/a/2.jpg", "in/b/1.JPG"]
@@ -95,5 +96,84 @@ test "a deal replaces nothing, and keeps its key and its folders apart" with sce
     expect run_command(usual_deal).exit_code == 0
     expect_refusal(usual_deal.replace("key.csv", "other.csv"), 1, "exists")
     expect_refusal(usual_deal.replace("--out out", "--out other"), 1, "exists")
+  })
+}
+
+const small_deal = "deal {places} --reviewers ann,bob --reviews 1 --repeats 1"
+
+fn expect_originals() {
+  expect files_below("in/") == clean_samples + ["in/b/2.jpg"]
+  for path in clean_samples { expect read_file(path) == "picture {path}" }
+}
+
+fn has_folder(path: Str) -> Bool { main_host().edit_disk(disk => disk.is_folder(path)) }
+
+test "whatever fails, a reviewer's folder is whole and has its key, or isn't there" with scenarios {
+  with_tool(() => {
+    run = simulate(() => run_command(small_deal))
+    power_loss()
+    for reviewer in ["ann", "bob"] {
+      if run.exit_code == 0 or has_folder("out/{reviewer}") { expect_whole_set(reviewer) }
+    }
+
+    expect_originals()
+  })
+}
+
+test "a deal whose key can't be saved leaves nothing" with scenarios {
+  with_tool(() => {
+    expect_refusal(small_deal.replace("key.csv", "missing/key.csv"), 1, "no such file")
+    expect not has_folder("out")
+  })
+}
+
+test "what a killed deal left is recognized" with scenarios {
+  with_tool(() => {
+    write_file("out/.unfinished/ann/BBBBBBBB.jpg", "")
+    expect_refusal(small_deal, 1, "hasn't finished")
+  })
+}
+
+// A small deal has fewer file operations than this, as the tests that use it check.
+const operations = 300
+
+test "a sample that gains a label during the deal is never handed out" with scenarios {
+  with_tool(() => {
+    operation = each(1..=operations)
+    (run, change) = sim.pause_at_file_operation(
+      operation,
+      1m,
+      () => run_command(small_deal),
+      _ => write_file("in/a/1.jpg", "picture of placebo"),
+    )
+
+    if operation == operations { expect change is none }
+    if run.exit_code == 0 {
+      for reviewer in ["ann", "bob"] { expect_whole_set(reviewer) }
+    } else {
+      expect run.stderr.contains("changed") and not has_folder("out")
+    }
+  })
+}
+
+test "of two deals at once that share a folder or a key, just one succeeds" with scenarios {
+  with_tool(() => {
+    operation = each(1..=operations)
+    rival = each(small_deal, small_deal.replace("--out out", "--out other"))
+    (first, meanwhile) = sim.pause_at_file_operation(
+      operation,
+      1m,
+      () => run_command(small_deal),
+      _ => run_command(rival),
+    )
+
+    if operation == operations { expect meanwhile is none }
+    second = meanwhile else return
+    expect [first.exit_code, second.exit_code].sorted() == [0, 1]
+    winner = if first.exit_code == 0 or rival == small_deal { "out" } else { "other" }
+    expect has_folder("out") != has_folder("other")
+    for row in saved_key() {
+      expect read_file("{winner}/{row.reviewer}/{row.code}.jpg") == "picture in/{row.sample}"
+    }
   })
 }
