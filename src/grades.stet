@@ -1,0 +1,91 @@
+// Reads the sheets that reviewers return, and matches their grades with the key.
+import csv
+import unicode
+import ./key
+
+// One row of a sheet. The grade is any text, and is empty if the reviewer gave none.
+pub data Entry { code: Text, grade: Text }
+
+// A copy, with the sample that it shows and the grade that it got.
+pub data Graded { row: key.Row, grade: Text? }
+
+pub data MissingColumn { name: Text }
+
+MissingColumn is Shown {
+  fn text(self) -> LogLine { "it has no column named {@name}" }
+}
+
+pub type Mismatch = unknown_code(Text) | two_grades(Text) | twice_in_key(Text)
+
+Mismatch is Shown {
+  fn text(self) -> LogLine {
+    match self {
+      :unknown_code(code) => "the code {code} isn't in this key"
+      :two_grades(code) => "the code {code} has two different grades"
+      :twice_in_key(code) => "the key is damaged: it has the code {code} twice"
+    }
+  }
+}
+
+// Allows for what a spreadsheet or its user may have done: another separator, more columns, empty
+// rows, and changes of case or spacing.
+pub fn read_sheet(text: Str) -> List<Entry> {
+  var sheet = csv.named_reader(text, csv.guess_separator(text))
+  sheet.rename_columns(name => unicode.trim(name).lower_ascii())
+  code_column = column(sheet.names, "code")
+  grade_column = column(sheet.names, "grade")
+
+  var entries = List<Entry>()
+  while sheet.next() {
+    code = unicode.trim(sheet.row[code_column]).upper_ascii()
+    grade = unicode.trim(sheet.row[grade_column])
+    if code != "" or grade != "" { entries.push(Entry { code, grade }) }
+  }
+
+  entries
+}
+
+fn column(names: [Text], name: Text) -> Int { names.find(name) else fail MissingColumn { name } }
+
+// Returns each of the key's rows with its grade. It fails rather than guess what an entry means.
+pub fn match_with_key(rows: [key.Row], entries: [Entry]) -> List<Graded> {
+  var codes = Set<Text>()
+  for row in rows {
+    if codes.has(row.code) { fail Mismatch.twice_in_key(row.code) }
+    codes.add(row.code)
+  }
+
+  var given = Map<Text, Text>()
+  for entry in entries {
+    if not codes.has(entry.code) { fail Mismatch.unknown_code(entry.code) }
+    if entry.grade == "" { continue }
+    if given.get(entry.code) is some(earlier) and earlier != entry.grade {
+      fail Mismatch.two_grades(entry.code)
+    }
+
+    given[entry.code] = entry.grade
+  }
+
+  rows.map(row => Graded { row, grade: given.get(row.code) })
+}
+
+// How much one reviewer has graded. `pairs` counts the repeats that got a grade both times, and
+// `agreeing` those that got the same one.
+pub data Tally { copies: Int = 0, graded: Int = 0, pairs: Int = 0, agreeing: Int = 0 }
+
+pub fn tally_by_reviewer(results: [Graded]) -> Map<Text, Tally> {
+  grades = Map.of(results, graded => (graded.row.code, graded.grade))
+  var tallies = Map<Text, Tally>()
+  for graded in results {
+    edit tally = tallies.get_or_insert(graded.row.reviewer, Tally {})
+    tally.copies += 1
+    grade = graded.grade else continue
+    tally.graded += 1
+    first_code = graded.row.repeat_of else continue
+    some(some(first_grade)) = grades.get(first_code) else continue
+    tally.pairs += 1
+    if unicode.lower(first_grade) == unicode.lower(grade) { tally.agreeing += 1 }
+  }
+
+  tallies
+}
