@@ -1,5 +1,5 @@
 #!/bin/sh
-# Runs the built program, $PROGRAM, on a small tree, and compares its copies with their samples.
+# Runs the built program, $PROGRAM, on a small tree: deals it, checks the copies and unblinds them.
 set -eu
 
 mkdir -p tablets/active tablets/placebo
@@ -19,3 +19,10 @@ tail -n +2 key.csv | while IFS=, read -r code reviewer sample _ digest; do
   cmp "tablets/$sample" "round1/$reviewer/$code.jpg"
   echo "$digest  tablets/$sample" | sha256sum --check --quiet
 done
+
+for reviewer in ann bob cy; do
+  sed '2,$s/$/pass/' "round1/$reviewer/grades.csv" > "$reviewer.csv"
+done
+"$PROGRAM" unblind key.csv ann.csv bob.csv cy.csv > results.csv 2> report
+test "$(grep -c ',pass$' results.csv)" = 15
+grep -qx 'ann: 5 of 5 graded, and 1 of 1 repeats agree' report
