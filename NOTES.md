@@ -1,9 +1,11 @@
 # Notes
 
 ## Open questions
-- **May a copy's bytes differ from its sample's?** The spec says "copies", so they don't. But then a
-  reviewer who compares sizes or checksums can pair a repeat with its first showing, and whatever a
-  camera wrote inside a picture, such as the time it was taken, stays there.
+- **May a copy's bytes differ from its sample's?** The spec says "copies", so by default they don't.
+  But then a reviewer who compares sizes or checksums can pair a repeat with its first showing.
+  `--pad` prevents that by adding filler after each picture. Should it be the default? Either way, the
+  pixels of a repeat are the same, and whatever a camera wrote inside a picture, such as the time it
+  was taken, stays there.
 - **What should a set be balanced over?** The spec doesn't say. Here it's every folder of the labeled
   tree, at every depth, so it doesn't matter which level names the formula.
 

@@ -5,11 +5,12 @@ import io
 import unicode
 import ./folders { Source }
 import ./labels { Labels }
+import ./padding
 import ./samples { Survey }
 import ./saving
 import ./sets { TooFewToRepeat }
 
-type Reviews = Size where it >= 1
+type Reviews = Int where it >= 1
 
 pub data Options {
   out: cli.File,      // the new folder that gets a folder for each reviewer
@@ -18,6 +19,7 @@ pub data Options {
   reviewers: Text,    // the reviewers' names, with commas between them
   reviews: Reviews,   // how many different reviewers get each sample
   repeats: Size = 2,  // how many samples each reviewer gets a second time
+  pad: Bool,          // add filler after each picture, so that sizes are equal and checksums differ
 }
   where are_folder_names(names_in(reviewers)),
     "a reviewer's name can't be blank, start with a dot, or have a slash or a control character",
@@ -60,7 +62,12 @@ pub fn run(tree_path: Path, options: Options) {
   }
 
   extension = choose_extension(paths, listed)
-  source = Source { tree, samples: survey.samples, labels: listed, extension }
+  if options.pad and not padding.suits(extension) {
+    fail error.other("--pad needs the samples to be all JPEG, all PNG or all TIFF")
+  }
+
+  padded_size = if options.pad { padding.common_size(survey.samples) } else { none }
+  source = Source { tree, samples: survey.samples, labels: listed, extension, padded_size }
   saving.save_deal(out, key_path, names, planned, source)
 
   Console.print(

@@ -5,6 +5,7 @@ import sha256
 import system
 import tasks
 import ./labels { Labels }
+import ./padding
 import ./samples { Sample }
 import ./sets { ReviewSet }
 
@@ -18,7 +19,13 @@ const folder_mode = 0o755
 const even_time_seconds = 946_684_800
 
 // All that the copies are made from.
-pub data Source { tree: io.Folder, samples: List<Sample>, labels: Labels, extension: Text }
+pub data Source {
+  tree: io.Folder,
+  samples: List<Sample>,
+  labels: Labels,
+  extension: Text,
+  padded_size: Int?,  // the size that every copy is brought up to, if they're padded
+}
 
 // Fills an empty folder with the set's copies and a sheet for their grades, and makes it durable.
 //
@@ -34,7 +41,7 @@ pub fn write_set(folder: io.Folder, set: ReviewSet, source: Source) {
 
   for at, name in names {
     stop_if_canceled(folder)
-    write_copy(folder, name, source.read(set[at].sample))
+    write_copy(folder, name, source.read(set[at].sample), source.padded_size)
   }
 
   for name in names { even_out(folder, name, copy_mode) }
@@ -70,9 +77,10 @@ fn Source.read(self, number: Int) -> List<u8> {
 
 // The bytes pass through this program on purpose. If the system were asked to copy the file, it
 // might share the original's blocks, and a reviewer could see that.
-fn write_copy(folder: io.Folder, name: Str, contents: [u8]) {
+fn write_copy(folder: io.Folder, name: Str, contents: [u8], padded_size: Int?) {
   file = folder.open_to_write(name, create: false, durable: false)
   file.add(contents)
+  if padded_size is some(size) { file.add(padding.filler(size - contents.size)) }
   file.close()
 }
 

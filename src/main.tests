@@ -1,6 +1,8 @@
 // These tests run the real main on a simulated machine.
 import sim
-import server/scenarios { CommandResult, main_host, power_loss, read_file, run_command, write_file }
+import server/scenarios {
+  CommandResult, main_host, power_loss, read_file, read_file_bytes, run_command, write_file,
+}
 import ./key
 
 const clean_samples: List<Text> = ["in/a/1.jpg", "in/a/2.jpg", "in/b/1.JPG"]
@@ -68,6 +70,28 @@ test "mixed extensions are dropped" with scenarios {
     for row in saved_key() {
       expect read_file("out/{row.reviewer}/{row.code}") is not none
     }
+  })
+}
+
+test "padded copies are all one size, and no two are alike" with scenarios {
+  with_tool(() => {
+    write_file("in/b/3.jpg", "picture in/b/3.jpg".pad_end(100))
+    expect run_command("{usual_deal} --pad").exit_code == 0
+    var seen = Set<List<u8>>()
+    for row in saved_key() {
+      bytes = read_file_bytes("out/{row.reviewer}/{row.code}.jpg") else panic("a copy is missing")
+      expect bytes.size == 116 and bytes.starts_with("picture in/{row.sample}")
+      seen.add(bytes)
+    }
+
+    expect seen.size == 11
+  })
+}
+
+test "only pictures are padded" with scenarios {
+  with_tool(() => {
+    write_file("in/b/3.csv", "1,2")
+    expect_refusal("{usual_deal} --pad", 1, "--pad needs")
   })
 }
 
