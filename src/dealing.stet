@@ -5,7 +5,18 @@ pub type Hand = List<Int>
 
 // Puts the items in an order that nobody can predict, which a seeded generator wouldn't.
 pub fn shuffle(edit items: List<Int>) {
+  claim is_permutation(items, old items)
+
   for last in reverse 1..items.size { items.swap(last, Random.below(last + 1)) }
+}
+
+fn shuffled_numbers(count: Size) -> List<Int> {
+  claim result.size == count and are_different_below(result, count)
+  claim every number in 0..count { result.has(number) }
+
+  var numbers = List.filled_by(count, number => number)
+  shuffle(edit numbers)
+  numbers
 }
 
 // Returns a hand for each reviewer. `paths` are the samples' paths in the labeled tree, and each
@@ -16,10 +27,18 @@ pub fn shuffle(edit items: List<Int>) {
 // all of them stay even at once.
 pub fn deal(paths: [Text], reviewers: Size, reviews: Size) -> List<Hand> {
   require reviews <= reviewers
+  claim result.size == reviewers
+  claim every sample in 0..paths.size { result.count(hand => hand.has(sample)) == reviews }
 
   var hands = List.filled(reviewers, List<Int>())
   var dealt_from = Map<Text, List<Int>>()  // for each folder, how many each reviewer has had
-  for sample in folder_by_folder(paths) {
+  order = folder_by_folder(paths)
+  for done, sample in order {
+    invariant hands.size == reviewers
+    invariant every other: Int {
+      hands.count(hand => hand.has(other)) == if order[..done].has(other) { reviews } else { 0 }
+    }
+
     folders = folders_around(paths[sample])
     var loads = List.filled(reviewers, 0)
     for folder in folders {
@@ -28,7 +47,7 @@ pub fn deal(paths: [Text], reviewers: Size, reviews: Size) -> List<Hand> {
     }
 
     panel = least_loaded(loads, reviews)
-    for reviewer in panel { hands[reviewer].push(sample) }
+    give(sample, panel, edit hands)
     for folder in folders {
       edit counts = dealt_from.get_or_insert_by(folder, () => List.filled(reviewers, 0))
       for reviewer in panel { counts[reviewer] += 1 }
@@ -38,10 +57,39 @@ pub fn deal(paths: [Text], reviewers: Size, reviews: Size) -> List<Hand> {
   hands
 }
 
+fn give(sample: Int, panel: [Int], edit hands: List<Hand>) {
+  proved require are_different_below(panel, hands.size)
+  proved require hands.count(hand => hand.has(sample)) == 0
+  claim hands.size == old hands.size
+  claim hands.count(hand => hand.has(sample)) == panel.size
+  claim every other: Int {
+    other == sample
+      or hands.count(hand => hand.has(other)) == (old hands).count(hand => hand.has(other))
+  }
+
+  for done, reviewer in panel {
+    invariant hands.size == old hands.size
+    invariant every at, hand in hands { hand.has(sample) == panel[..done].has(at) }
+    invariant hands.count(hand => hand.has(sample)) == done
+    invariant every other: Int {
+      other == sample
+        or hands.count(hand => hand.has(other)) == (old hands).count(hand => hand.has(other))
+    }
+
+    hands[reviewer].push(sample)
+  }
+}
+
+spec fn are_different_below(numbers: [Int], limit: Int) -> Bool {
+  numbers.all_distinct(number => number) and every number in numbers { 0 <= number < limit }
+}
+
 // Returns the samples with all that's below a folder kept together, and otherwise at random.
 fn folder_by_folder(paths: [Text]) -> List<Int> {
-  var samples = List.filled_by(paths.size, sample => sample)
-  shuffle(edit samples)
+  claim are_different_below(result, paths.size)
+  claim every sample in 0..paths.size { result.has(sample) }
+
+  var samples = shuffled_numbers(paths.size)
   samples.sort_by(sample => folders_around(paths[sample]))
   samples
 }
@@ -60,9 +108,9 @@ fn folders_around(path: Str) -> List<Text> {
 // reviewers aren't always paired.
 fn least_loaded(loads: [Int], count: Size) -> List<Int> {
   require count <= loads.size
+  claim result.size == count and are_different_below(result, loads.size)
 
-  var reviewers = List.filled_by(loads.size, reviewer => reviewer)
-  shuffle(edit reviewers)
+  var reviewers = shuffled_numbers(loads.size)
   reviewers.sort_by_int(reviewer => loads[reviewer])
   reviewers.truncate(count)
   reviewers

@@ -15,12 +15,26 @@ pub type ReviewSet = List<CodedCopy>
 // A reviewer has only this many samples, which is fewer than the repeats that were asked for.
 pub data TooFewToRepeat { samples: Int }
 
+spec fn shows(set: [CodedCopy], sample: Int) -> Bool {
+  any shown in set { shown.sample == sample }
+}
+
 // Returns a set for each reviewer. No code is used twice, even by different reviewers.
 pub fn plan(paths: [Text], reviewers: Size, reviews: Size, repeats: Size) -> List<ReviewSet> {
   require reviews <= reviewers
+  claim if succeeds {
+    result.size == reviewers
+      and every sample in 0..paths.size { result.count(set => shows(set, sample)) == reviews }
+  }
 
   var sets = List<ReviewSet>(), used = Set<Text>()
-  for hand in dealing.deal(paths, reviewers, reviews) {
+  hands = dealing.deal(paths, reviewers, reviews)
+  for done, hand in hands {
+    invariant sets.size == done
+    invariant every sample: Int {
+      sets.count(set => shows(set, sample)) == hands[..done].count(dealt => dealt.has(sample))
+    }
+
     if hand.size < repeats { fail TooFewToRepeat { samples: hand.size } }
     samples = showing_order(hand, repeats)
     codes = draw_codes(samples.size, edit used)
@@ -36,6 +50,8 @@ pub fn plan(paths: [Text], reviewers: Size, reviews: Size, repeats: Size) -> Lis
 // Returns the hand in a random order, with `repeats` of its samples in it twice.
 fn showing_order(hand: Hand, repeats: Size) -> List<Int> {
   require repeats <= hand.size
+  claim result.size == hand.size + repeats
+  claim every sample: Int { result.has(sample) == hand.has(sample) }
 
   var repeated = copy hand
   shuffle(edit repeated)
