@@ -34,6 +34,16 @@ pub data Source {
 // The passes are separate so that the gaps between those times don't show how long each sample took
 // to read, which would be less for a repeat.
 pub fn write_set(folder: io.Folder, set: ReviewSet, source: Source) {
+  // The very bytes that are written have been searched, whatever happened since the survey.
+  claim before write_copy(_, _, contents, _) { Labels.find(source.labels, contents) returned none }
+  claim never uses io.File.add except [write_copy, write_sheet]
+
+  // A copy can't be another name for a file, or share its blocks.
+  claim never uses FileControl.link_in
+  claim never uses FileControl.symlink_in
+  claim never uses FileControl.clone_file
+  claim never uses Disk.copy_range
+
   names = set.map(shown => "{shown.code}{source.extension}")
   for name in names {
     folder.create_new(name, replacing: none, mode: 0o600).close()
@@ -46,7 +56,7 @@ pub fn write_set(folder: io.Folder, set: ReviewSet, source: Source) {
 
   for name in names { even_out(folder, name, copy_mode) }
 
-  folder.save_new(sheet_name, blank_sheet(set), durable: false)
+  write_sheet(folder, set)
   even_out(folder, sheet_name, sheet_mode)
   folder.sync_tree()
 
@@ -71,7 +81,10 @@ fn even_out(folder: io.Folder, name: Str, mode: Int) {
 fn Source.read(self, number: Int) -> List<u8> {
   sample = @samples[number]
   contents = @tree.read(sample.path)
-  if sha256.sha256(contents) != sample.digest { fail @tree.error(sample.path, :changed) }
+  if sha256.sha256(contents) != sample.digest or @labels.find(contents) is not none {
+    fail @tree.error(sample.path, :changed)
+  }
+
   contents
 }
 
@@ -84,6 +97,8 @@ fn write_copy(folder: io.Folder, name: Str, contents: [u8], padded_size: Int?) {
   file.close()
 }
 
-fn blank_sheet(set: ReviewSet) -> Text {
-  "code,grade\n" + set.map(shown => "{shown.code},\n").join("")
+fn write_sheet(folder: io.Folder, set: ReviewSet) {
+  file = folder.create_new(sheet_name, replacing: none, mode: 0o600)
+  file.add("code,grade\n" + set.map(shown => "{shown.code},\n").join(""))
+  file.close()
 }

@@ -47,16 +47,64 @@ pub fn read_sheet(text: Str) -> List<Entry> {
 
 fn column(names: [Text], name: Text) -> Int { names.find(name) else fail MissingColumn { name } }
 
+spec fn can_be_placed(entries: [Entry], rows: [key.Row]) -> Bool {
+  every entry in entries {
+    rows.any(row => row.code == entry.code) and every other in entries {
+      other.code != entry.code
+        or other.grade == entry.grade
+        or other.grade == ""
+        or entry.grade == ""
+    }
+  }
+}
+
 // Returns each of the key's rows with its grade. It fails rather than guess what an entry means.
 pub fn match_with_key(rows: [key.Row], entries: [Entry]) -> List<Graded> {
+  claim if succeeds {
+    result.size == rows.size and every at, graded in result { graded.row == rows[at] }
+  }
+
+  // No grade is made up, or put against another code.
+  claim if succeeds {
+    every graded in result {
+      if graded.grade is some(grade) {
+        any entry in entries { entry.code == graded.row.code and entry.grade == grade }
+      }
+    }
+  }
+
+  // No grade is dropped.
+  claim if succeeds {
+    every entry in entries {
+      entry.grade == "" or any graded in result {
+        graded.row.code == entry.code and graded.grade == entry.grade
+      }
+    }
+  }
+
+  // It refuses just a code that stands for two samples or for none, or that has two grades.
+  claim succeeds == (rows.all_distinct(row => row.code) and can_be_placed(entries, rows))
+
   var codes = Set<Text>()
-  for row in rows {
+  for done, row in rows {
+    invariant every code: Text {
+      codes.has(code) == rows[..done].any(past => past.code == code)
+    }
+
     if codes.has(row.code) { fail Mismatch.twice_in_key(row.code) }
     codes.add(row.code)
   }
 
   var given = Map<Text, Text>()
-  for entry in entries {
+  for done, entry in entries {
+    invariant every past in entries[..done] {
+      codes.has(past.code) and (past.grade == "" or given.get(past.code) == past.grade)
+    }
+
+    invariant every code, grade in given {
+      grade != "" and any past in entries { past.code == code and past.grade == grade }
+    }
+
     if not codes.has(entry.code) { fail Mismatch.unknown_code(entry.code) }
     if entry.grade == "" { continue }
     if given.get(entry.code) is some(earlier) and earlier != entry.grade {
@@ -66,7 +114,14 @@ pub fn match_with_key(rows: [key.Row], entries: [Entry]) -> List<Graded> {
     given[entry.code] = entry.grade
   }
 
-  rows.map(row => Graded { row, grade: given.get(row.code) })
+  results = rows.map(row => Graded { row, grade: given.get(row.code) })
+  prove every row in rows {
+    any graded in results {
+      graded.row.code == row.code and graded.grade == given.get(row.code)
+    }
+  }
+
+  results
 }
 
 // How much one reviewer has graded. `pairs` counts the repeats that got a grade both times, and

@@ -17,6 +17,13 @@ pub Row is csv.Csv { is_saved = true }
 
 // Returns the key's rows for one reviewer's set.
 pub fn rows_for(reviewer: Str, set: ReviewSet, samples: [Sample]) -> List<Row> {
+  claim result.size == set.size
+  claim every at, row in result {
+    row.code == set[at].code
+      and row.reviewer == reviewer
+      and row.sample == samples[set[at].sample].path
+  }
+
   var rows = List<Row>(), first_codes = Map<Int, Text>()
   for shown in set {
     sample = samples[shown.sample]

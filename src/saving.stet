@@ -16,6 +16,12 @@ pub fn is_unfinished(out: Path) -> Bool { io.exists("{out}/{stage_name}") }
 // Creates `out` with a folder for each name, and the key. If it fails or gets a signal before the
 // key is saved, it leaves nothing.
 pub fn save_deal(out: Path, key_path: Path, names: [Text], planned: [ReviewSet], source: Source) {
+  claim before io.Folder.rename_new(_, _, _, _, _) {
+    io.save_new_private returned _ and folders.write_set never failed
+  }
+
+  claim before io.remove_tree(removed, _) { file_details.make_folder(path: removed) returned _ }
+
   (_, received) = sockets.until_signal([:int, :term, :hup], 1m, () => {
     // This fails if the folder exists. So two deals can't both write to it, and all that the
     // cleanup removes is this run's own.

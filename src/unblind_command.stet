@@ -7,6 +7,8 @@ import ./key
 
 // Returns whether every copy has a grade.
 pub fn run(key_path: Path, sheets: [Path]) -> Bool {
+  claim never uses files except [files.read]
+
   rows = read_key(key_path)
   results = grades.match_with_key(rows, sheets.flat_map(sheet => read_sheet(sheet)))
   io.write_stdout(table_of(results))
