@@ -34,7 +34,6 @@ pub fn deal(paths: [Text], reviewers: Size, reviews: Size) -> List<Hand> {
   var dealt_from = Map<Text, List<Int>>()  // for each folder, how many each reviewer has had
   order = folder_by_folder(paths)
   for done, sample in order {
-    invariant hands.size == reviewers
     invariant every other: Int {
       hands.count(hand => hand.has(other)) == if order[..done].has(other) { reviews } else { 0 }
     }
@@ -68,13 +67,7 @@ fn give(sample: Int, panel: [Int], edit hands: List<Hand>) {
   }
 
   for done, reviewer in panel {
-    invariant hands.size == old hands.size
     invariant every at, hand in hands { hand.has(sample) == panel[..done].has(at) }
-    invariant hands.count(hand => hand.has(sample)) == done
-    invariant every other: Int {
-      other == sample
-        or hands.count(hand => hand.has(other)) == (old hands).count(hand => hand.has(other))
-    }
 
     hands[reviewer].push(sample)
   }

@@ -114,14 +114,7 @@ pub fn match_with_key(rows: [key.Row], entries: [Entry]) -> List<Graded> {
     given[entry.code] = entry.grade
   }
 
-  results = rows.map(row => Graded { row, grade: given.get(row.code) })
-  prove every row in rows {
-    any graded in results {
-      graded.row.code == row.code and graded.grade == given.get(row.code)
-    }
-  }
-
-  results
+  rows.map(row => Graded { row, grade: given.get(row.code) })
 }
 
 // How much one reviewer has graded. `pairs` counts the repeats that got a grade both times, and

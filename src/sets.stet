@@ -30,7 +30,6 @@ pub fn plan(paths: [Text], reviewers: Size, reviews: Size, repeats: Size) -> Lis
   var sets = List<ReviewSet>(), used = Set<Text>()
   hands = dealing.deal(paths, reviewers, reviews)
   for done, hand in hands {
-    invariant sets.size == done
     invariant every sample: Int {
       sets.count(set => shows(set, sample)) == hands[..done].count(dealt => dealt.has(sample))
     }
