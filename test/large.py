@@ -1,0 +1,61 @@
+#!/usr/bin/env python3
+# Deals and unblinds a large study: 10,000 small files, a few big ones, and 1,000 labels.
+import collections
+import csv
+import os
+import subprocess
+
+PROGRAM = os.environ["PROGRAM"]
+REVIEWERS = ["ann", "bob", "cy", "dee", "eve", "fay", "gus"]
+
+
+def write(path, contents):
+    os.makedirs(os.path.dirname(path), exist_ok=True)
+    with open(path, "wb") as file:
+        file.write(contents)
+
+
+clean = {f"f{n % 9}/batch{n % 11}/{n}.jpg": str(n).encode() for n in range(10_000)}
+clean["f0/big.jpg"] = os.urandom(30_000_000)
+for path, contents in clean.items():
+    write(f"tablets/{path}", contents)
+
+write("tablets/f0/labeled.jpg", bytes(30_000_000) + "FORMULA-0999".encode("utf-16-le"))
+write("./labels.txt", "".join(f"Formula-{n:04}\n" for n in range(1000)).encode())
+
+arguments = "deal tablets --out out --key key.csv --labels labels.txt --reviews 3 --repeats 50"
+report = subprocess.check_output([PROGRAM, *arguments.split(), "--reviewers", ",".join(REVIEWERS)])
+assert b"10,001 samples dealt, 1 held back" in report, report
+
+
+# Each reviewer's grade is the size and the start of the copy, so it shows which sample it was for.
+def grade_of(contents):
+    return f"{len(contents)} bytes from {contents[:8].hex()}"
+
+
+for reviewer in REVIEWERS:
+    with open(f"out/{reviewer}/grades.csv") as blank, open(f"{reviewer}.csv", "w") as sheet:
+        sheet.write("code,grade\n")
+        for row in csv.DictReader(blank):
+            with open(f"out/{reviewer}/{row['code']}.jpg", "rb") as copy:
+                sheet.write(f"{row['code']},{grade_of(copy.read())}\n")
+
+sheets = [f"{reviewer}.csv" for reviewer in REVIEWERS]
+results = subprocess.check_output([PROGRAM, "unblind", "key.csv", *sheets], text=True)
+rows = list(csv.DictReader(results.splitlines()))
+assert len(rows) == 3 * len(clean) + 50 * len(REVIEWERS)
+
+panels = collections.defaultdict(set)
+shares = collections.defaultdict(collections.Counter)
+for row in rows:
+    assert row["grade"] == grade_of(clean[row["sample"]]), row
+    panels[row["sample"]].add(row["reviewer"])
+    if not row["repeat_of"]:
+        folders = row["sample"].split("/")[:-1]
+        for depth in range(len(folders) + 1):
+            shares[tuple(folders[:depth])][row["reviewer"]] += 1
+
+assert panels.keys() == clean.keys() and all(len(panel) == 3 for panel in panels.values())
+for folder, share in shares.items():
+    counts = [share[reviewer] for reviewer in REVIEWERS]
+    assert max(counts) - min(counts) <= 1, (folder, counts)
