@@ -19,3 +19,32 @@
 6. No reviewer's folder appears until it's complete and its key is safely saved, out of the reviewers'
    reach.
 7. The originals, an earlier deal and an earlier key are never changed.
+
+## Other rules
+- Every regular file in the tree is a sample, even an empty one or one with the same bytes as another.
+  Hidden files and folders, links, pipes and devices are skipped. A file that can't be read stops the
+  deal, and so does having no sample left.
+- Only a file's bytes are searched, since its name is expected to be labeled. A label matches inside a
+  longer word, in UTF-8, UTF-16 or Latin-1, and in any case. Outside ASCII, that means as it's listed,
+  all lower or all upper, with its accents composed or not.
+- The list of labels is UTF-8 and can't be empty. Blank lines and spaces around a label are ignored.
+- The copies keep an extension only if all the samples share it and it has no label in it. It's put in
+  lower case, and .jpeg and .tiff become .jpg and .tif.
+- A code is eight consonants, and no two copies in a deal share one, even for different reviewers.
+- Each reviewer gets two repeats unless `--repeats` says otherwise. They're of different samples,
+  chosen at random, and don't count toward `--reviews` or the balance. A deal is refused if a reviewer
+  has fewer samples than that.
+- A repeat is never next to its first showing in the order of the codes, unless the reviewer has just
+  one sample.
+- Reviewers' names have to differ by more than case, and be usable as folder names that aren't hidden.
+- Copies have mode 444, sheets 644 and reviewers' folders 755, whatever the umask, and all are dated
+  2000-01-01 UTC. `--out` itself and the key are private to whoever dealt them.
+- `--out` and `--key` have to be new, in folders that exist and outside the labeled tree, and the key
+  can't be in `--out`.
+- A deal that fails or is interrupted before its key is saved removes its copies. One that's killed, or
+  fails later, may leave the key and `.unfinished` in `--out`. Remove them and deal again.
+- A sheet needs the columns `code` and `grade`, and may have others, or another separator. A grade is
+  any text. A repeat agrees if its two grades are the same apart from case.
+- The same grade may be returned twice. An unknown code, or two different grades for one code, stops
+  `unblind` before it prints anything.
+- In the results, a cell that a spreadsheet would run as a formula gets a `'` in front.
