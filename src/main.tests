@@ -1,4 +1,6 @@
 // These tests run the real main on a simulated machine.
+import codec
+import sha256
 import sim
 import server/scenarios {
   CommandResult, main_host, power_loss, read_file, read_file_bytes, run_command, write_file,
@@ -176,6 +178,29 @@ test "a sample that gains a label during the deal is never handed out" with scen
       for reviewer in ["ann", "bob"] { expect_whole_set(reviewer) }
     } else {
       expect run.stderr.contains("changed") and not has_folder("out")
+    }
+  })
+}
+
+test "if a sample is swapped during the deal, its copies all match the key" with scenarios {
+  with_tool(() => {
+    operation = each(1..=operations)
+    (run, change) = sim.pause_at_file_operation(
+      operation,
+      1m,
+      () => run_command(small_deal.replace("--reviews 1", "--reviews 2")),
+      _ => write_file("in/a/1.jpg", "picture in/a/9.jpg"),  // It's the same size, with no label.
+    )
+
+    if operation == operations { expect change is none }
+    if run.exit_code == 0 {
+      for row in saved_key() {
+        bytes = read_file_bytes("out/{row.reviewer}/{row.code}.jpg") else panic("a copy is missing")
+        expect codec.hex(sha256.sha256(bytes)) == row.sha256
+      }
+    } else {
+      expect run.stderr.contains("changed") and not has_folder("out")
+      expect read_file("key.csv") is none
     }
   })
 }
