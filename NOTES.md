@@ -40,7 +40,8 @@
 - Copies have mode 444, sheets 644 and reviewers' folders 755, whatever the umask, and all are dated
   2000-01-01 UTC. `--out` itself and the key are private to whoever dealt them.
 - `--out` and `--key` have to be new, in folders that exist and outside the labeled tree, and the key
-  can't be in `--out`.
+  can't be in `--out`. Links are followed to decide that. One that leads into `--out` only once the
+  deal has made it is noticed after the copying, and the copies are then removed.
 - A deal that fails or is interrupted before its key is saved removes its copies. One that's killed, or
   fails later, may leave the key and `.unfinished` in `--out`. Remove them and deal again.
 - A sheet needs the columns `code` and `grade`, and may have others, or another separator. A grade is

@@ -80,10 +80,7 @@ pub fn run(tree_path: Path, options: Options) {
 }
 
 fn check_places(tree: Path, out: Path, key_path: Path) {
-  if io.is_within(key_path, out) {
-    fail error.other("--key can't be inside --out, where a reviewer might get it")
-  }
-
+  saving.check_key_is_outside(out, key_path)
   if saving.is_unfinished(out) {
     fail error.other(
       "{out} has a deal that hasn't finished. If it was stopped, remove it and its key"

@@ -1,7 +1,9 @@
 // These tests run the real main on a simulated machine.
 import codec
+import file_details
 import sha256
 import sim
+import system
 import server/scenarios {
   CommandResult, main_host, power_loss, read_file, read_file_bytes, run_command, write_file,
 }
@@ -122,6 +124,55 @@ test "a deal replaces nothing, and keeps its key and its folders apart" with sce
     expect run_command(usual_deal).exit_code == 0
     expect_refusal(usual_deal.replace("key.csv", "other.csv"), 1, "exists")
     expect_refusal(usual_deal.replace("--out out", "--out other"), 1, "exists")
+  })
+}
+
+fn make_link(target: Path, at: Path) {
+  main_host().edit_disk(disk => {
+    with Fs, Disk, FileInfo, FileControl = edit disk { file_details.make_symlink(target, at) }
+  })
+}
+
+test "a link into a folder that the deal will make can't put the key there" with scenarios {
+  with_tool(() => {
+    (target, key_path) = each(
+      ("out", "later/key.csv"),
+      ("out", "later/.unfinished/ann/key.csv"),
+      ("out/.unfinished/ann", "later/key.csv"),
+    )
+    make_link(system.any_path(target), "later")
+    expect_refusal(usual_deal.replace("key.csv", key_path), 1, "inside --out")
+    expect not has_folder("out")
+  })
+}
+
+test "a link can't put the key or the copies in the labeled tree, or in each other" with scenarios {
+  with_tool(() => {
+    make_link("in/a", "inner")
+    make_link(".", "here")
+    expect_refusal(usual_deal.replace("key.csv", "inner/key.csv"), 1, "inside the labeled tree")
+    expect_refusal(usual_deal.replace("--out out", "--out inner/out"), 1, "inside the labeled tree")
+    expect_refusal(usual_deal.replace("key.csv", "here/out/key.csv"), 1, "inside --out")
+
+    through_link = usual_deal.replace("deal in", "deal inner")
+    expect_refusal(through_link.replace("key.csv", "in/a/key.csv"), 1, "inside the labeled tree")
+  })
+}
+
+test "--out and --key aren't new if they're links, even to nothing" with scenarios {
+  with_tool(() => {
+    make_link("elsewhere", each("out", "key.csv"))
+    expect_refusal(usual_deal, 1, "exists")
+    expect not has_folder("elsewhere")
+  })
+}
+
+test "--out and --key may be reached through a link" with scenarios {
+  with_tool(() => {
+    make_link(".", "here")
+    linked = usual_deal.replace("--out out --key key.csv", "--out here/out --key here/key.csv")
+    expect run_command(linked).exit_code == 0
+    for reviewer in ["ann", "bob", "cy"] { expect_whole_set(reviewer) }
   })
 }
 
