@@ -256,6 +256,38 @@ test "if a sample is swapped during the deal, its copies all match the key" with
   })
 }
 
+test "a link that's turned toward an earlier deal can't get that deal changed" with scenarios {
+  with_tool(() => {
+    write_file("earlier/out/ann/BBBBBBBB.jpg", "picture")
+    write_file("now/notes", "")
+    make_link("now", "link")
+    make_link("earlier", "turned")
+    operation = each(1..=operations)
+    (run, change) = sim.pause_at_file_operation(
+      operation,
+      1m,
+      () => run_command(small_deal.replace("--out out", "--out link/out")),
+      _ => {
+        main_host().edit_disk(disk => {
+          with Fs, Disk, FileInfo, FileControl = edit disk {
+            expect Fs.rename(:path("turned"), :path("link")) is :done
+          }
+        })
+      },
+    )
+
+    if operation == operations { expect change is none }
+    expect files_below("earlier/") == ["earlier/out/ann/BBBBBBBB.jpg"]
+    if run.exit_code == 0 {
+      for row in saved_key() {
+        expect read_file("now/out/{row.reviewer}/{row.code}.jpg") == "picture in/{row.sample}"
+      }
+    } else {
+      expect files_below("now/") == ["now/notes"] and read_file("key.csv") is none
+    }
+  })
+}
+
 test "of two deals at once that share a folder or a key, just one succeeds" with scenarios {
   with_tool(() => {
     operation = each(1..=operations)

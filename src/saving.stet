@@ -33,25 +33,44 @@ pub fn save_deal(out: Path, key_path: Path, names: [Text], planned: [ReviewSet],
       and after folders.write_set(_, _, _) returned _ { io.is_within(saved, out) returned false }
   }
 
-  claim before io.remove_tree(removed, _) { file_details.make_folder(path: removed) returned _ }
+  // The only tree that's ever removed is the stage, in a folder that was empty when it was opened.
+  claim never uses io.remove_tree
+  claim before io.Folder.remove_tree(folder, removed, _) {
+    removed == stage_name and any open_empty(_) returned opened { identical(opened, folder) }
+  }
 
   (_, received) = sockets.until_signal([:int, :term, :hup], 1m, () => {
-    // This fails if the folder exists. So two deals can't both write to it, and all that the
-    // cleanup removes is this run's own.
+    // This fails if the folder exists, so two deals can't both write to it.
     file_details.make_folder(out, 0o700)
-    stage(out, key_path, names, planned, source) catch e {
-      as_cleanup(() => discard(out))
+    fill(out, key_path, names, planned, source) catch e {
+      as_cleanup(() => remove_if_empty(out))
       fail e
     }
-
-    as_cleanup(() => reveal_folders(out, names))
   })
 
   if received is some(signal) { Signals.exit_with_signal(signal) }
 }
 
-fn stage(out: Path, key_path: Path, names: [Text], planned: [ReviewSet], source: Source) {
-  top = io.Folder.open_to_edit(out)
+// This works through one open folder, since a link or a folder on the way to `out` may be changed
+// meanwhile, and the path could then lead to an earlier deal.
+fn fill(out: Path, key_path: Path, names: [Text], planned: [ReviewSet], source: Source) {
+  top = open_empty(out)
+  save_key(top, out, key_path, stage(top, names, planned, source)) catch e {
+    as_cleanup(() => discard(top))
+    fail e
+  }
+
+  as_cleanup(() => reveal_folders(top, names))
+}
+
+fn open_empty(path: Path) -> io.Folder {
+  folder = io.Folder.open_to_edit(path)
+  if not folder.list_names().is_empty() { fail io.error(path, :exists) }
+  folder
+}
+
+// Writes every reviewer's folder out of sight, and returns the key's rows.
+fn stage(top: io.Folder, names: [Text], planned: [ReviewSet], source: Source) -> List<key.Row> {
   var rows = List<key.Row>()
   for reviewer, name in names {
     path = "{stage_name}/{name}"
@@ -60,19 +79,35 @@ fn stage(out: Path, key_path: Path, names: [Text], planned: [ReviewSet], source:
     rows.append(key.rows_for(name, planned[reviewer], source.samples))
   }
 
+  rows
+}
+
+fn save_key(top: io.Folder, out: Path, key_path: Path, rows: [key.Row]) {
+  if not leads_to(out, top) { fail io.error(out, :changed) }
+
   // A link on the way to the key may lead into a folder that didn't exist until now.
   check_key_is_outside(out, key_path)
   io.save_new_private(key_path, key.encode(rows))
 }
 
-fn discard(out: Path) {
-  io.remove_tree(out) catch e {
+fn leads_to(path: Path, folder: io.Folder) -> Bool {
+  io.stat(path) is some(named) and folder.stat() is some(opened) and named.is_same_file(opened)
+}
+
+fn discard(top: io.Folder) {
+  top.remove_tree(stage_name) catch e {
     Log.line("blind: the unfinished copies are still there: {e}")
   }
 }
 
-fn reveal_folders(out: Path, names: [Text]) {
-  top = io.Folder.open_to_edit(out)
+fn remove_if_empty(out: Path) {
+  _ = io.remove_folder_if_empty(out) catch e {
+    Log.line("blind: couldn't remove {e}")
+    false
+  }
+}
+
+fn reveal_folders(top: io.Folder, names: [Text]) {
   for name in names { top.rename_new("{stage_name}/{name}", name) }
   top.remove(stage_name)
 }

@@ -16,3 +16,20 @@ code=0
 wait "$deal" || code=$?
 test "$code" = 143
 test "$(ls -A | paste -s -d " ")" = "labels.txt tablets"
+
+# The cleanup removes its own copies, even if --out has come to name an earlier deal.
+mkdir -p now earlier/out/ann
+echo photo > earlier/out/ann/BBBBBBBB.jpg
+ln -s now current
+"$PROGRAM" deal tablets --out current/out --key key.csv --labels labels.txt \
+  --reviewers "$(seq -s , 200)" --reviews 200 &
+deal=$!
+while [ ! -d now/out/.unfinished ] && kill -0 "$deal"; do sleep 0.01; done
+ln -sfn earlier current
+kill -TERM "$deal"
+
+code=0
+wait "$deal" || code=$?
+test "$code" = 143
+test -f earlier/out/ann/BBBBBBBB.jpg
+test -z "$(ls -A now/out)"
