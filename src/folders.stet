@@ -36,13 +36,19 @@ pub data Source {
 pub fn write_set(folder: io.Folder, set: ReviewSet, source: Source) {
   // The very bytes that are written have been searched, whatever happened since the survey.
   claim before write_copy(_, _, contents, _) { Labels.find(source.labels, contents) returned none }
-  claim never uses io.File.add except [write_copy, write_sheet]
+  claim never uses Fs.write except [write_copy, write_sheet]
 
-  // A copy can't be another name for a file, or share its blocks.
-  claim never uses FileControl.link_in
-  claim never uses FileControl.symlink_in
-  claim never uses FileControl.clone_file
-  claim never uses Disk.copy_range
+  // Each copy gets the bytes that the survey recorded for its code's sample, and none is left out.
+  claim before write_copy(_, name, contents, _) {
+    any shown in set {
+      name == shown.code + source.extension
+        and source.samples.get(shown.sample)?.digest == sha256.sha256(contents)
+    }
+  }
+
+  claim if succeeds {
+    every shown in set { write_copy(name: shown.code + source.extension) returned _ }
+  }
 
   names = set.map(shown => "{shown.code}{source.extension}")
   for name in names {
@@ -79,6 +85,8 @@ fn even_out(folder: io.Folder, name: Str, mode: Int) {
 
 // Reads a sample again, and fails unless it's still what the survey searched and the key records.
 fn Source.read(self, number: Int) -> List<u8> {
+  claim if succeeds { @samples.get(number)?.digest == sha256.sha256(result) }
+
   sample = @samples[number]
   contents = @tree.read(sample.path)
   if sha256.sha256(contents) != sample.digest or @labels.find(contents) is not none {

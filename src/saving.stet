@@ -27,6 +27,12 @@ pub fn save_deal(out: Path, key_path: Path, names: [Text], planned: [ReviewSet],
     io.save_new_private returned _ and folders.write_set never failed
   }
 
+  // Every reviewer's set is written, once and in turn, before the key is.
+  claim before folders.write_set(_, set, _) { set == planned[folders.write_set.calls.size] }
+  claim before io.save_new_private(saved, _, _) {
+    saved.bytes == key_path.bytes and folders.write_set.calls.size == names.size
+  }
+
   // Where the key goes is checked once all the folders exist, and before it's saved.
   claim before io.save_new_private(saved, _, _) {
     io.is_within(saved, out) returned false
