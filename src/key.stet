@@ -3,7 +3,7 @@
 import codec
 import csv
 import ./samples { Sample }
-import ./sets { ReviewSet }
+import ./sets { CodedCopy, ReviewSet }
 
 pub data Row {
   code: Text,
@@ -15,6 +15,13 @@ pub data Row {
 
 pub Row is csv.Csv { is_saved = true }
 
+spec fn names_earlier_copy(repeat_of: Text?, sample: Int, earlier: [CodedCopy]) -> Bool {
+  match repeat_of {
+    some(code) => any shown in earlier { shown.code == code and shown.sample == sample }
+    none => every shown in earlier { shown.sample != sample }
+  }
+}
+
 // Returns the key's rows for one reviewer's set.
 pub fn rows_for(reviewer: Str, set: ReviewSet, samples: [Sample]) -> List<Row> {
   claim result.size == set.size
@@ -22,10 +29,18 @@ pub fn rows_for(reviewer: Str, set: ReviewSet, samples: [Sample]) -> List<Row> {
     row.code == set[at].code
       and row.reviewer == reviewer
       and row.sample == samples[set[at].sample].path
+      and row.sha256 == codec.hex(samples[set[at].sample].digest)
   }
 
+  // A row is a repeat just if this reviewer has seen its sample before, and names that copy.
+  claim every at, row in result { names_earlier_copy(row.repeat_of, set[at].sample, set[..at]) }
+
   var rows = List<Row>(), first_codes = Map<Int, Text>()
-  for shown in set {
+  for done, shown in set {
+    invariant every number: Int {
+      names_earlier_copy(first_codes.get(number), number, set[..done])
+    }
+
     sample = samples[shown.sample]
     rows.push(Row {
       code: shown.code,

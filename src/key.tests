@@ -1,5 +1,3 @@
-import ./sets { CodedCopy }
-
 fn sample_at(path: Str) -> Sample { Sample { path, size: 1, digest: [0xab; 32] } }
 
 fn set_of(copies: [(Str, Int)]) -> ReviewSet {
