@@ -19,7 +19,19 @@ spec fn shows(set: [CodedCopy], sample: Int) -> Bool {
   any shown in set { shown.sample == sample }
 }
 
-// Returns a set for each reviewer. No code is used twice, even by different reviewers.
+spec fn has_rising_codes(set: [CodedCopy]) -> Bool {
+  every at, shown in set {
+    every earlier in set[..at] { earlier.code < shown.code }
+  }
+}
+
+spec fn share_no_code(one: [CodedCopy], other: [CodedCopy]) -> Bool {
+  every mine in one {
+    every theirs in other { mine.code != theirs.code }
+  }
+}
+
+// Returns a set for each reviewer.
 pub fn plan(paths: [Text], reviewers: Size, reviews: Size, repeats: Size) -> List<ReviewSet> {
   require reviews <= reviewers
   claim if succeeds {
@@ -27,11 +39,22 @@ pub fn plan(paths: [Text], reviewers: Size, reviews: Size, repeats: Size) -> Lis
       and every sample in 0..paths.size { result.count(set => shows(set, sample)) == reviews }
   }
 
+  // No code is used twice, even by different reviewers, and a set is in the order of its codes.
+  claim if succeeds {
+    every reviewer, set in result {
+      has_rising_codes(set) and every other in result[..reviewer] { share_no_code(set, other) }
+    }
+  }
+
   var sets = List<ReviewSet>(), used = Set<Text>()
   hands = dealing.deal(paths, reviewers, reviews)
   for done, hand in hands {
     invariant every sample: Int {
       sets.count(set => shows(set, sample)) == hands[..done].count(dealt => dealt.has(sample))
+    }
+
+    invariant every set in sets {
+      every shown in set { used.has(shown.code) }
     }
 
     if hand.size < repeats { fail TooFewToRepeat { samples: hand.size } }
@@ -70,15 +93,32 @@ fn has_repeat_in_a_row(samples: [Int]) -> Bool {
 // Returns `count` codes that weren't in `used`, sorted. They're drawn without any sight of the
 // samples, so they can't say anything about them.
 fn draw_codes(count: Size, edit used: Set<Text>) -> List<Text> {
+  claim result.size == count
+  claim every at, code in result {
+    every earlier in result[..at] { earlier < code }
+  }
+
+  claim every code in result { used.has(code) and not (old used).has(code) }
+  claim every code in old used { used.has(code) }
+
   var codes = List<Text>()
   while codes.size < count {
+    invariant codes.all_distinct(code => code)
+    invariant every code in codes { used.has(code) }
+
     code = random_code()
     if used.has(code) { continue }
     used.add(code)
     codes.push(code)
   }
 
-  codes.sorted()
+  codes.sort()
+  prove codes.all_distinct(code => code)
+  prove every at in 0..codes.size {
+    every before in 0..at { codes[before] < codes[at] }
+  }
+
+  codes
 }
 
 fn random_code() -> Text {
