@@ -1,4 +1,5 @@
 // Decides which reviewers get which samples. Samples and reviewers are just numbers here.
+import ./counting { are_different_below }
 
 // The samples that one reviewer gets.
 pub type Hand = List<Int>
@@ -29,6 +30,7 @@ pub fn deal(paths: [Text], reviewers: Size, reviews: Size) -> List<Hand> {
   require reviews <= reviewers
   claim result.size == reviewers
   claim every sample in 0..paths.size { result.count(hand => hand.has(sample)) == reviews }
+  claim every hand in result { are_different_below(hand, paths.size) }
 
   var hands = List.filled(reviewers, List<Int>())
   var dealt_from = Map<Text, List<Int>>()  // for each folder, how many each reviewer has had
@@ -37,6 +39,8 @@ pub fn deal(paths: [Text], reviewers: Size, reviews: Size) -> List<Hand> {
     invariant every other: Int {
       hands.count(hand => hand.has(other)) == if order[..done].has(other) { reviews } else { 0 }
     }
+
+    invariant every hand in hands { are_different_below(hand, paths.size) }
 
     folders = folders_around(paths[sample])
     var loads = List.filled(reviewers, 0)
@@ -66,15 +70,19 @@ fn give(sample: Int, panel: [Int], edit hands: List<Hand>) {
       or hands.count(hand => hand.has(other)) == (old hands).count(hand => hand.has(other))
   }
 
+  claim every at, hand in hands {
+    hand == if panel.has(at) { (old hands)[at] + [sample] } else { (old hands)[at] }
+  }
+
   for done, reviewer in panel {
+    invariant every at, hand in hands {
+      hand == if panel[..done].has(at) { (old hands)[at] + [sample] } else { (old hands)[at] }
+    }
+
     invariant every at, hand in hands { hand.has(sample) == panel[..done].has(at) }
 
     hands[reviewer].push(sample)
   }
-}
-
-spec fn are_different_below(numbers: [Int], limit: Int) -> Bool {
-  numbers.all_distinct(number => number) and every number in numbers { 0 <= number < limit }
 }
 
 // Returns the samples with all that's below a folder kept together, and otherwise at random.

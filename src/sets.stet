@@ -1,5 +1,6 @@
 // Turns each reviewer's hand into a set of copies: adds the repeats, fixes the order, and draws a
 // code for each copy.
+import ./counting { are_different_below, count_by_range, each_is_there_once }
 import ./dealing { Hand, shuffle }
 
 // Consonants spell no words, look like no number or date to a spreadsheet, and sort in the same way
@@ -17,6 +18,23 @@ pub data TooFewToRepeat { samples: Int }
 
 spec fn shows(set: [CodedCopy], sample: Int) -> Bool {
   any shown in set { shown.sample == sample }
+}
+
+spec fn times_shown(set: [CodedCopy], sample: Int) -> Int {
+  set.count(shown => shown.sample == sample)
+}
+
+// Each copy is of one of the `samples`. Just `repeats` of those come twice, and none more often.
+spec fn has_just_repeats(set: [CodedCopy], samples: Int, repeats: Int) -> Bool {
+  range_list(0, samples).count(sample => times_shown(set, sample) == 2) == repeats
+    and every shown in set {
+      0 <= shown.sample < samples and times_shown(set, shown.sample) <= 2
+    }
+}
+
+// With only two copies, there's nothing to put between them.
+spec fn keeps_repeats_apart(set: [CodedCopy]) -> Bool {
+  set.size <= 2 or every at in 1..set.size { set[at - 1].sample != set[at].sample }
 }
 
 spec fn has_rising_codes(set: [CodedCopy]) -> Bool {
@@ -39,6 +57,12 @@ pub fn plan(paths: [Text], reviewers: Size, reviews: Size, repeats: Size) -> Lis
       and every sample in 0..paths.size { result.count(set => shows(set, sample)) == reviews }
   }
 
+  claim if succeeds {
+    every set in result {
+      has_just_repeats(set, paths.size, repeats) and keeps_repeats_apart(set)
+    }
+  }
+
   // No code is used twice, even by different reviewers, and a set is in the order of its codes.
   claim if succeeds {
     every reviewer, set in result {
@@ -57,23 +81,59 @@ pub fn plan(paths: [Text], reviewers: Size, reviews: Size, repeats: Size) -> Lis
       every shown in set { used.has(shown.code) }
     }
 
+    invariant every set in sets {
+      has_just_repeats(set, paths.size, repeats) and keeps_repeats_apart(set)
+    }
+
     if hand.size < repeats { fail TooFewToRepeat { samples: hand.size } }
-    samples = showing_order(hand, repeats)
-    codes = draw_codes(samples.size, edit used)
-    sets.push(List.filled_by(samples.size, at => CodedCopy {
-      code: codes[at],
-      sample: samples[at],
-    }))
+    set = set_of(hand, repeats, edit used)
+    prove every shown in set { 0 <= shown.sample < paths.size } by {
+      prove shows(set, shown.sample)
+      prove hand.has(shown.sample)
+    }
+
+    prove has_just_repeats(set, paths.size, repeats) by {
+      count_by_range(hand, paths.size, sample => times_shown(set, sample) == 2)
+      count_same(
+        range_list(0, paths.size),
+        sample => hand.has(sample) and times_shown(set, sample) == 2,
+        sample => times_shown(set, sample) == 2,
+      )
+    }
+
+    sets.push(set)
   }
 
   sets
 }
 
+fn set_of(hand: Hand, repeats: Size, edit used: Set<Text>) -> ReviewSet {
+  require repeats <= hand.size
+  proved require hand.all_distinct(sample => sample)
+  claim every sample: Int { shows(result, sample) == hand.has(sample) }
+  claim every sample: Int { times_shown(result, sample) <= 2 }
+  claim hand.count(sample => times_shown(result, sample) == 2) == repeats
+  claim keeps_repeats_apart(result) and has_rising_codes(result)
+  claim every shown in result { used.has(shown.code) and not (old used).has(shown.code) }
+  claim every code in old used { used.has(code) }
+
+  samples = showing_order(hand, repeats)
+  codes = draw_codes(samples.size, edit used)
+  set = List.filled_by(samples.size, at => CodedCopy { code: codes[at], sample: samples[at] })
+  prove set.map(shown => shown.sample) == samples
+  prove every sample: Int { times_shown(set, sample) == samples.count_of(sample) }
+  set
+}
+
 // Returns the hand in a random order, with `repeats` of its samples in it twice.
 fn showing_order(hand: Hand, repeats: Size) -> List<Int> {
   require repeats <= hand.size
+  proved require hand.all_distinct(sample => sample)
   claim result.size == hand.size + repeats
   claim every sample: Int { result.has(sample) == hand.has(sample) }
+  claim every sample: Int { result.count_of(sample) <= 2 }
+  claim hand.count(sample => result.count_of(sample) == 2) == repeats
+  claim hand.size <= 1 or every at in 1..result.size { result[at - 1] != result[at] }
 
   var repeated = copy hand
   shuffle(edit repeated)
@@ -82,11 +142,31 @@ fn showing_order(hand: Hand, repeats: Size) -> List<Int> {
 
   // A picture that came twice in a row would be noticed. At least a third of all orders will do,
   // unless there's no other sample to put in between.
-  while hand.size > 1 and has_repeat_in_a_row(samples) { shuffle(edit samples) }
+  while hand.size > 1 and has_repeat_in_a_row(samples) {
+    invariant is_permutation(samples, hand + repeated[..repeats])
+
+    shuffle(edit samples)
+  }
+
+  spec twice = repeated[..repeats]
+  prove repeated.all_distinct(sample => sample)
+  prove every sample: Int {
+    samples.count_of(sample) == Int(hand.has(sample)) + Int(twice.has(sample))
+  } by {
+    permutation_count_of(samples, hand + twice, sample)
+    each_is_there_once(hand, sample)
+    each_is_there_once(twice, sample)
+  }
+
+  prove twice.count(sample => samples.count_of(sample) == 2) == repeats
+  prove repeated[repeats..].count(sample => samples.count_of(sample) == 2) == 0
+  prove repeated.count(sample => samples.count_of(sample) == 2) == repeats
   samples
 }
 
 fn has_repeat_in_a_row(samples: [Int]) -> Bool {
+  claim result or every at in 1..samples.size { samples[at - 1] != samples[at] }
+
   any at in 1..samples.size { samples[at - 1] == samples[at] }
 }
 
