@@ -58,6 +58,7 @@ pub fn deal(paths: [Text], reviewers: Size, reviews: Size) -> List<Hand> {
   claim result.size == reviewers
   claim every sample in 0..paths.size { result.count(hand => hand.has(sample)) == reviews }
   claim every hand in result { are_different_below(hand, paths.size) }
+  claim result.sum(hand => hand.size) == reviews * paths.size
   claim is_balanced(result, paths)
 
   var hands = List.filled(reviewers, List<Int>())
@@ -70,6 +71,7 @@ pub fn deal(paths: [Text], reviewers: Size, reviews: Size) -> List<Hand> {
 
     invariant every hand in hands { are_different_below(hand, paths.size) }
     invariant hands.size == reviewers
+    invariant hands.sum(hand => hand.size) == reviews * done
     invariant every hand in hands {
       every given in hand { order[..done].has(given) }
     }
@@ -166,6 +168,7 @@ fn give(sample: Int, panel: [Int], edit hands: List<Hand>) {
   proved require hands.count(hand => hand.has(sample)) == 0
   claim hands.size == old hands.size
   claim hands.count(hand => hand.has(sample)) == panel.size
+  claim hands.sum(hand => hand.size) == (old hands).sum(hand => hand.size) + panel.size
   claim every other: Int {
     other == sample
       or hands.count(hand => hand.has(other)) == (old hands).count(hand => hand.has(other))
@@ -188,7 +191,7 @@ fn give(sample: Int, panel: [Int], edit hands: List<Hand>) {
 
 // Returns the samples with all that's below a folder kept together, and otherwise at random.
 fn folder_by_folder(paths: [Text]) -> List<Int> {
-  claim are_different_below(result, paths.size)
+  claim result.size == paths.size and are_different_below(result, paths.size)
   claim every sample in 0..paths.size { result.has(sample) }
   claim keeps_folders_together(result, paths)
 

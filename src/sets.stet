@@ -1,7 +1,9 @@
 // Turns each reviewer's hand into a set of copies: adds the repeats, fixes the order, and draws a
 // code for each copy.
+part proofs/plan
+
 import ./counting { are_different_below, count_by_range, each_is_there_once }
-import ./dealing { Hand, shuffle }
+import ./dealing { Hand, has_path_in, is_balanced, share, shuffle }
 
 // Consonants spell no words, look like no number or date to a spreadsheet, and sort in the same way
 // in every file manager.
@@ -18,6 +20,12 @@ pub data TooFewToRepeat { samples: Int }
 
 spec fn shows(set: [CodedCopy], sample: Int) -> Bool {
   any shown in set { shown.sample == sample }
+}
+
+// How many different samples the set has from this folder, so that a repeat counts once.
+spec fn shown_from(set: [CodedCopy], paths: [Text], folder: Str) -> Int {
+  range_list(0, paths.size)
+    .count(sample => shows(set, sample) and has_path_in(paths, sample, folder))
 }
 
 spec fn times_shown(set: [CodedCopy], sample: Int) -> Int {
@@ -52,6 +60,11 @@ spec fn share_no_code(one: [CodedCopy], other: [CodedCopy]) -> Bool {
 // Returns a set for each reviewer.
 pub fn plan(paths: [Text], reviewers: Size, reviews: Size, repeats: Size) -> List<ReviewSet> {
   require reviews <= reviewers
+
+  // It refuses only if there are too few reviews in all for each reviewer to have that many
+  // repeats.
+  claim succeeds == (repeats * reviewers <= reviews * paths.size)
+
   claim if succeeds {
     result.size == reviewers
       and every sample in 0..paths.size { result.count(set => shows(set, sample)) == reviews }
@@ -72,7 +85,15 @@ pub fn plan(paths: [Text], reviewers: Size, reviews: Size, repeats: Size) -> Lis
 
   var sets = List<ReviewSet>(), used = Set<Text>()
   hands = dealing.deal(paths, reviewers, reviews)
+  proof when_hands_have_enough(hands, paths, reviews, repeats)
   for done, hand in hands {
+    invariant sets.size == done and every past in hands[..done] { past.size >= repeats }
+    invariant every at, set in sets {
+      every folder: Text {
+        shown_from(set, paths, folder) == share(hands[at], paths, folder)
+      }
+    }
+
     invariant every sample: Int {
       sets.count(set => shows(set, sample)) == hands[..done].count(dealt => dealt.has(sample))
     }
@@ -87,20 +108,8 @@ pub fn plan(paths: [Text], reviewers: Size, reviews: Size, repeats: Size) -> Lis
 
     if hand.size < repeats { fail TooFewToRepeat { samples: hand.size } }
     set = set_of(hand, repeats, edit used)
-    prove every shown in set { 0 <= shown.sample < paths.size } by {
-      prove shows(set, shown.sample)
-      prove hand.has(shown.sample)
-    }
-
-    prove has_just_repeats(set, paths.size, repeats) by {
-      count_by_range(hand, paths.size, sample => times_shown(set, sample) == 2)
-      count_same(
-        range_list(0, paths.size),
-        sample => hand.has(sample) and times_shown(set, sample) == 2,
-        sample => times_shown(set, sample) == 2,
-      )
-    }
-
+    proof set_has_its_repeats(set, hand, paths.size, repeats)
+    proof set_has_its_shares(set, hand, paths)
     sets.push(set)
   }
 
