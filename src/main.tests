@@ -67,6 +67,88 @@ test "a deal gives each clean sample to two reviewers, under the codes in its ke
   })
 }
 
+// Some of these names start with others, and sort between a folder and its subfolders.
+table Place | prefix: Str {
+  top       | "study/"
+  a         | "study/a/"
+  a_dash    | "study/a-1/"
+  a_x       | "study/a/x/"
+  ab        | "study/ab/"
+}
+
+type Few = Int where 1 <= it <= 4
+type Batches = List<(Place, Few)> where 1 <= it.size <= 5
+type Repeats = Int where 0 <= it <= 2
+
+// Each of this study's samples holds its own path, so a copy says what it is without the key.
+fn write_study(batches: Batches) -> List<Text> {
+  var paths = List<Text>()
+  for (place, size) in batches {
+    for _ in 0..size { paths.push("{place.prefix}{paths.size}.jpg") }
+  }
+
+  for path in paths { write_file(path, path) }
+  paths
+}
+
+// Returns what a reviewer finds in their folder, as a code and a sample's path for each copy.
+fn copies_of(reviewer: Str) -> List<(Text, Text)> {
+  folder = "out/{reviewer}/"
+  files_below(folder).filter(path => path != "{folder}grades.csv").map(path => {
+    (Text(path.trim_prefix(folder).trim_suffix(".jpg")), read_file(path) else panic("no {path}"))
+  })
+}
+
+// Returns the key's rows for a reviewer, worked out from their folder alone.
+fn rows_from_folder(reviewer: Str) -> List<key.Row> {
+  copies = copies_of(reviewer)
+  List.filled_by(copies.size, at => {
+    (code, path) = copies[at]
+    key.Row {
+      code,
+      reviewer,
+      sample: path.trim_prefix("study/"),
+      repeat_of: copies[..at].first_where(earlier => earlier.1 == path)?.0,
+      sha256: codec.hex(sha256.sha256(path)),
+    }
+  })
+}
+
+test "the folders of any study are balanced, have their repeats and match the key" (
+  batches: Batches,
+  reviewers: Few,
+  wanted: Few,
+  repeats: Repeats,
+) with scenarios {
+  with_tool(() => {
+    paths = write_study(batches)
+    names = List.filled_by(reviewers, number => "r{number}")
+    reviews = min(wanted, reviewers)
+    command = "deal study --out out --key key.csv --labels labels --reviewers {names.join(",")} "
+      + "--reviews {reviews} --repeats {repeats}"
+    if paths.size * reviews / reviewers < repeats {
+      expect_refusal(command, 1, "--repeats is too high")
+      return
+    }
+
+    expect run_command(command).exit_code == 0
+    seen = names.map(name => Set.of(copies_of(name).map(shown => shown.1)))
+    for path in paths { expect seen.count(samples => samples.has(path)) == reviews }
+    for place in Place.all {
+      shares = seen.map(samples => samples.count(path => path.starts_with(place.prefix)))
+      expect shares.all(one => shares.all(other => one <= other + 1))
+    }
+
+    rows = names.flat_map(name => rows_from_folder(name))
+    expect saved_key() == rows
+    expect Set.of(rows.map(row => row.code)).size == rows.size
+    expect Set.of(rows.filter_map(row => row.repeat_of)).size == repeats * reviewers
+    for name in names {
+      expect rows.count(row => row.reviewer == name and row.repeat_of is not none) == repeats
+    }
+  })
+}
+
 test "mixed extensions are dropped" with scenarios {
   with_tool(() => {
     write_file("in/b/3.png", "picture")
