@@ -16,6 +16,40 @@ test "a label is found in each encoding that a picture's notes use" {
   expect found("Gélule", "Gelule") is none
 }
 
+// One word in each case, with its accents composed or not. These are written out, so that they
+// don't depend on the functions that the search uses.
+const lower_forms: List<Text> = ["g\u{e9}l\u{fc}le", "ge\u{301}lu\u{308}le"]
+const upper_forms: List<Text> = ["G\u{c9}L\u{dc}LE", "GE\u{301}LU\u{308}LE"]
+
+type Encoding = utf8 | utf16_le | utf16_be | latin_1
+
+// Returns none if the encoding has no room for one of the characters.
+fn encoded(word: Str, encoding: Encoding) -> List<u8>? {
+  var bytes = List<u8>()
+  for c in word.chars {
+    match encoding {
+      :utf8 => bytes.extend("{c}")
+      :utf16_le => bytes.put_le16(try u16.of(Int(c)))
+      :utf16_be => bytes.put_be16(try u16.of(Int(c)))
+      :latin_1 => bytes.push(try u8.of(Int(c)))
+    }
+  }
+
+  bytes
+}
+
+test "however a label is listed, it's found in each case, form and encoding" {
+  forms = lower_forms + upper_forms
+  (listed, stored) = (each(forms), each(forms))
+  contents = encoded(stored, each(Encoding.all)) else return
+  expect found(listed, contents) == listed
+}
+
+test "a label in mixed case is found as it's listed" {
+  contents = encoded("\u{c9}t\u{ff}", each(Encoding.all)) else panic("it fits in any encoding")
+  expect found("\u{c9}t\u{ff}", contents) is not none
+}
+
 test "a list's byte-order mark, line endings and stray spaces aren't part of its labels" {
   list = "\u{feff}one\r\n\r\n  two words\u{a0}\rthree"
   for label in ["one", "two words", "three"] { expect found(list, label) == label }

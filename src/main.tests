@@ -149,6 +149,19 @@ test "the folders of any study are balanced, have their repeats and match the ke
   })
 }
 
+test "what's skipped is reported, and reaches no reviewer" with scenarios {
+  with_tool(() => {
+    write_file("in/a/.notes", "a is the placebo")
+    make_link("labels", "in/link.jpg")
+    expect run_command(usual_deal).stdout.lines()[1..4] == [
+      "skipped a/.notes: it's hidden",
+      "skipped link.jpg: it isn't a regular file",
+      "3 samples dealt, 1 held back, 2 skipped",
+    ]
+    for reviewer in ["ann", "bob", "cy"] { expect_whole_set(reviewer) }
+  })
+}
+
 test "mixed extensions are dropped" with scenarios {
   with_tool(() => {
     write_file("in/b/3.png", "picture")
