@@ -50,6 +50,13 @@ test "any two reviewers have samples in common, so that they can be compared" {
   }
 }
 
+test "which samples go together doesn't follow their names" {
+  paths = paths_in(List.filled(4, Folder.a))
+  var hands = Set<Hand>()
+  for _ in 0..200 { hands.add(deal(paths, 2, 1)[0].sorted()) }
+  expect hands.size == 6
+}
+
 test "a shuffle gives each order about as often" {
   var seen = Map<List<Int>, Int>()
   for _ in 0..6000 {

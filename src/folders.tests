@@ -37,3 +37,21 @@ test "a sample that's saved again with the same bytes is copied" {
   write_one_copy(source)
   expect io.read_text("ann/B.jpg") == "picture 1"
 }
+
+test "copies are filled in the order of their codes, whatever their samples' order" {
+  for name in ["0", "1", "2"] { Fs.write_file("tree/{name}", name) }
+  samples = ["0", "1", "2"].map(path => Sample { path, size: 1, digest: sha256.sha256(path) })
+  set = [("B", 1), ("C", 2), ("D", 1), ("F", 0)].map(((code, sample)) => CodedCopy { code, sample })
+  write_set(io.Folder.open_or_create("ann"), set, Source { ..source_of(""), samples })
+  expect Disk.write_at.calls.flat_map(call => call.args.data).starts_with("1210")
+}
+
+test "the even times and modes outlast a power cut" {
+  Fs.write_file("tree/1.jpg", "picture 1")
+  write_one_copy(source_of("picture 1"))
+  Disk.restart(each(0..10))
+  for (name, mode) in [("", 0o755), ("B.jpg", 0o444), ("grades.csv", 0o644)] {
+    found = file_details.metadata_in(io.Folder.open_to_read("ann"), name) else panic("it's lost")
+    expect found.mode == mode and found.modified == system.FileTime.from_seconds(946_684_800)
+  }
+}

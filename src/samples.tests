@@ -43,6 +43,7 @@ test "what can't be read stops the survey" {
 test "an extension is kept only if it says nothing about any sample" {
   labels = Labels.parse("placebo")
   expect shared_extension(["a/1.JPG", "b.2/x.y.jpeg"], labels) == ".jpg"
+  expect shared_extension(["a/1.TIFF", "b/1.tif"], labels) == ".tif"
   expect shared_extension(["a.1/x", "b"], labels) == ""
   expect shared_extension(["a/1.jpg", "b/1.png"], labels) is none
   expect shared_extension(["a/1.jpg", "b/1"], labels) is none

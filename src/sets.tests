@@ -44,6 +44,15 @@ test "a code that's taken is drawn again" {
   expect codes.size == 1 and codes[0] != "BBBBBBBB"
 }
 
+test "a code is eight consonants, and any of them can be in any place" {
+  var used = Set<Text>()
+  codes = draw_codes(1000, edit used)
+  expect codes.all(code => code.size == 8)
+  for at in 0..8 {
+    expect Set.of(codes.map(code => code[at])) == Set.of("BCDFGHJKLMNPQRSTVWXZ".bytes)
+  }
+}
+
 test "each sample is as likely as any other to come first, and to be repeated" {
   var first = List.filled(4, 0), shown = List.filled(4, 0)
   for _ in 0..2000 {
