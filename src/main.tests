@@ -351,6 +351,17 @@ test "if a sample is swapped during the deal, its copies all match the key" with
   })
 }
 
+// Points `link` where `turned` does, and returns whether the deal had yet to begin Bob's set.
+fn turn_link() -> Bool {
+  main_host().edit_disk(disk => {
+    with Fs, Disk, FileInfo, FileControl = edit disk {
+      expect Fs.rename(:path("turned"), :path("link")) is :done
+    }
+  })
+
+  not has_folder("now/out/.unfinished/bob") and not has_folder("now/out/bob")
+}
+
 test "a link that's turned toward an earlier deal can't get that deal changed" with scenarios {
   with_tool(() => {
     write_file("earlier/out/ann/BBBBBBBB.jpg", "picture")
@@ -358,20 +369,15 @@ test "a link that's turned toward an earlier deal can't get that deal changed" w
     make_link("now", "link")
     make_link("earlier", "turned")
     operation = each(1..=operations)
-    (run, change) = sim.pause_at_file_operation(
+    (run, was_early) = sim.pause_at_file_operation(
       operation,
       1m,
       () => run_command(small_deal.replace("--out out", "--out link/out")),
-      _ => {
-        main_host().edit_disk(disk => {
-          with Fs, Disk, FileInfo, FileControl = edit disk {
-            expect Fs.rename(:path("turned"), :path("link")) is :done
-          }
-        })
-      },
+      _ => turn_link(),
     )
 
-    if operation == operations { expect change is none }
+    if operation == operations { expect was_early is none }
+    if was_early == true { expect run.exit_code == 1 }
     expect files_below("earlier/") == ["earlier/out/ann/BBBBBBBB.jpg"]
     if run.exit_code == 0 {
       for row in saved_key() {
