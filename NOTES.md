@@ -46,8 +46,9 @@
   fails later, may leave the key and `.unfinished` in `--out`. Remove them and deal again.
 - If a link or a folder on the way to `--out` is changed while the copies are made, the deal fails.
   It removes its own copies, and may leave their empty folder.
-- A sheet needs the columns `code` and `grade`, and may have others, or another separator. A grade is
-  any text. A repeat agrees if its two grades are the same apart from case.
+- A sheet needs the columns `code` and `grade`, and may have others. Its header decides whether
+  commas, semicolons, tabs or bars separate them. A grade is any text. A repeat agrees if its two
+  grades are the same apart from case.
 - The same grade may be returned twice. An unknown code, or two different grades for one code, stops
   `unblind` before it prints anything.
 - In the results, a cell that a spreadsheet would run as a formula gets a `'` in front.

@@ -3,6 +3,8 @@ import csv
 import unicode
 import ./key
 
+const separators: List<csv.Separator> = [',', ';', '\t', '|']
+
 // One row of a sheet. The grade is any text, and is empty if the reviewer gave none.
 pub data Entry { code: Text, grade: Text }
 
@@ -30,8 +32,7 @@ Mismatch is Shown {
 // Allows for what a spreadsheet or its user may have done: another separator, more columns, empty
 // rows, and changes of case or spacing.
 pub fn read_sheet(text: Str) -> List<Entry> {
-  var sheet = csv.named_reader(text, csv.guess_separator(text))
-  sheet.rename_columns(name => unicode.trim(name).lower_ascii())
+  var sheet = open_sheet(text, separator_of(text))
   code_column = column(sheet.names, "code")
   grade_column = column(sheet.names, "grade")
 
@@ -43,6 +44,23 @@ pub fn read_sheet(text: Str) -> List<Entry> {
   }
 
   entries
+}
+
+fn open_sheet(text: Str, separator: csv.Separator) -> csv.Reader {
+  var sheet = csv.named_reader(text, separator)
+  sheet.rename_columns(name => unicode.trim(name).lower_ascii())
+  sheet
+}
+
+// The header decides, since a grade can hold any text and so mislead a guess from the rows. If no
+// separator gives it both columns, the guess only serves to say what's wrong.
+fn separator_of(text: Str) -> csv.Separator {
+  for separator in separators {
+    sheet = open_sheet(text, separator) catch _ { continue }
+    if sheet.names.has("code") and sheet.names.has("grade") { return separator }
+  }
+
+  csv.guess_separator(text)
 }
 
 fn column(names: [Text], name: Text) -> Int { names.find(name) else fail MissingColumn { name } }

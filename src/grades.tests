@@ -14,6 +14,7 @@ test "a sheet that went through a spreadsheet is read" {
 test "a sheet that's unclear is refused" {
   expect read_sheet("code,score\nBB,3\n") fails MissingColumn { name: "grade" }
   expect read_sheet("code,grade\nBB,3,5\n") fails csv.ParseError { line: 2, .. }
+  expect read_sheet("code,grade,Grade\nBB,3,5\n") fails csv.ParseError { line: 1, .. }
 }
 
 test "each copy gets the grade for its code, in whatever order the sheets have them" {

@@ -460,6 +460,12 @@ test "nothing is printed for a sheet or a key that doesn't fit" with scenarios {
     write_file("sheet", "code,grade\nB,1\nX,2\n")
     expect run_command("unblind key.csv sheet")
       == CommandResult { exit_code: 1, stderr: "blind: the code X isn't in this key\n" }
+    write_file("first", "code,grade\nB,1\n")
+    write_file("second", "code,grade\nB,2\n")
+    expect run_command("unblind key.csv {"first ".repeat(20)}second")
+      == CommandResult { exit_code: 1, stderr: "blind: the code B has two different grades\n" }
+    write_file("damaged.csv", "{small_key}B,bob,a/1,,\n")
+    expect_refusal("unblind damaged.csv first", 1, "it has the code B twice")
     expect_refusal("unblind sheet key.csv", 1, "isn't a key")
     expect_refusal("unblind key.csv key.csv", 1, "no column named grade")
     expect_refusal("unblind key.csv", 2, "SHEETS")
