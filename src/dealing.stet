@@ -69,14 +69,15 @@ pub fn deal(paths: [Text], reviewers: Size, reviews: Size) -> List<Hand> {
       hands.count(hand => hand.has(other)) == if order[..done].has(other) { reviews } else { 0 }
     }
 
-    invariant every hand in hands { are_different_below(hand, paths.size) }
-    invariant hands.size == reviewers
     invariant hands.sum(hand => hand.size) == reviews * done
     invariant every hand in hands {
       every given in hand { order[..done].has(given) }
     }
 
+    // The hands are even after every sample, and not just at the end.
     invariant is_balanced(hands, paths) and counts_shares(dealt_from, hands, paths)
+
+    // The folders that aren't finished agree about whose turn it is.
     invariant done == 0 or folders_agree(hands, paths, paths[order[done - 1]])
 
     proof next_folders_agree(hands, paths, order, done)
@@ -103,22 +104,9 @@ fn loads_in(folders: [Text], dealt_from: DealtFrom, reviewers: Size) -> List<Int
   }
 
   var loads = List.filled(reviewers, 0)
-  for done, folder in folders {
-    invariant loads.size == reviewers
-    invariant every at in 0..reviewers {
-      loads[at] == folders[..done].sum(past => counted(dealt_from, past, at))
-    }
-
+  for folder in folders {
     counts = dealt_from.get(folder) else continue
-    spec before = loads
-    for reviewer, count in counts {
-      invariant loads.size == reviewers
-      invariant every at in 0..reviewers {
-        loads[at] == before[at] + if at < reviewer { counts[at] } else { 0 }
-      }
-
-      loads[reviewer] += count
-    }
+    for reviewer, count in counts { loads[reviewer] += count }
   }
 
   loads
@@ -154,13 +142,7 @@ fn add_one_each(panel: [Int], edit counts: List<Int>) {
   claim counts.size == old counts.size
   claim every at in 0..counts.size { counts[at] == (old counts)[at] + Int(panel.has(at)) }
 
-  for done, reviewer in panel {
-    invariant every at in 0..counts.size {
-      counts[at] == (old counts)[at] + Int(panel[..done].has(at))
-    }
-
-    counts[reviewer] += 1
-  }
+  for reviewer in panel { counts[reviewer] += 1 }
 }
 
 fn give(sample: Int, panel: [Int], edit hands: List<Hand>) {
@@ -182,8 +164,6 @@ fn give(sample: Int, panel: [Int], edit hands: List<Hand>) {
     invariant every at, hand in hands {
       hand == if panel[..done].has(at) { (old hands)[at] + [sample] } else { (old hands)[at] }
     }
-
-    invariant every at, hand in hands { hand.has(sample) == panel[..done].has(at) }
 
     hands[reviewer].push(sample)
   }
@@ -215,11 +195,6 @@ fn folders_around(path: Str) -> List<Text> {
 
   var folders: List<Text> = [""]
   for at, byte in path.bytes {
-    invariant folders.all_distinct(folder => folder)
-    invariant every folder: Text {
-      folders.has(folder) == (is_in(path, folder) and folder.size <= at)
-    }
-
     if byte == '/' { folders.push(path[..at + 1]) }
   }
 

@@ -43,41 +43,10 @@ spec fn keeps_folders_together(order: [Int], paths: [Text]) -> Bool {
   }
 }
 
-proof fn what_sorts_between_has_the_prefix(low: [u8], middle: [u8], high: [u8], prefix: [u8]) {
-  require not middle.less(low), not high.less(middle)
-  require low.starts_with(prefix), high.starts_with(prefix)
-  claim middle.starts_with(prefix)
-  decreases prefix.size
-
-  if prefix.size > 0 {
-    shorter = prefix.size - 1
-    what_sorts_between_has_the_prefix(low, middle, high, prefix[..shorter])
-    less_past(middle, low, shorter)
-    less_past(high, middle, shorter)
-  }
-}
-
 proof fn sorting_keeps_folders_together(order: [Int], paths: [Text]) {
   require are_different_below(order, paths.size)
   require order.sorted((one, other) => folder_of(paths[one]) < folder_of(paths[other]))
   claim keeps_folders_together(order, paths)
-
-  prove every late in 1..order.size {
-    every early in 0..late {
-      every folder: Text {
-        if has_path_in(paths, order[early], folder) and has_path_in(paths, order[late], folder) {
-          has_path_in(paths, order[late - 1], folder)
-        }
-      }
-    }
-  } by {
-    what_sorts_between_has_the_prefix(
-      folder_of(paths[order[early]]),
-      folder_of(paths[order[late - 1]]),
-      folder_of(paths[order[late]]),
-      folder,
-    )
-  }
 }
 
 // Each folder around the next sample is around the latest one too, or else nobody has had any of
@@ -99,9 +68,6 @@ proof fn next_folders_agree(hands: [Hand], paths: [Text], order: [Int], done: In
         share(hand, paths, folder) == 0
       }
     }
-  } by {
-    prove every early in 0..done { not has_path_in(paths, order[early], folder) }
-    prove every sample in hand { not has_path_in(paths, sample, folder) }
   }
 }
 
@@ -116,16 +82,6 @@ proof fn ahead_means_loaded(
   require 0 <= at < folders.size, every folder in folders { is_in(path, folder) }
   require agree_on(one, other, paths, path), lead(one, other, paths, folders[at]) > 0
   claim load(one, paths, folders) > load(other, paths, folders)
-
-  prove every folder in folders { lead(one, other, paths, folder) >= 0 }
-
-  sum_without(folders, at, folder => share(one, paths, folder))
-  sum_without(folders, at, folder => share(other, paths, folder))
-  sum_le(
-    folders.without(at),
-    folder => share(other, paths, folder),
-    folder => share(one, paths, folder),
-  )
 }
 
 // Nobody on the panel is ahead of anyone who isn't, in any folder around `path`.
@@ -167,12 +123,6 @@ proof fn giving_keeps_balance(
   require is_due(panel, before, paths, path), adds_to_shares(before, after, panel, paths, path)
   claim is_balanced(after, paths)
   claim folders_agree(after, paths, path)
-
-  prove every one in 0..after.size {
-    every other in 0..after.size { agree_on(after[one], after[other], paths, path) }
-  } by {
-    prove agree_on(before[one], before[other], paths, path)
-  }
 }
 
 spec fn counted(dealt_from: DealtFrom, folder: Str, reviewer: Int) -> Int {

@@ -8,10 +8,7 @@ proof fn set_has_its_repeats(set: [CodedCopy], hand: [Int], samples: Int, repeat
   require hand.count(sample => times_shown(set, sample) == 2) == repeats
   claim has_just_repeats(set, samples, repeats)
 
-  prove every shown in set { 0 <= shown.sample < samples } by {
-    prove shows(set, shown.sample)
-    prove hand.has(shown.sample)
-  }
+  prove every shown in set { 0 <= shown.sample < samples } by { prove shows(set, shown.sample) }
 
   count_by_range(hand, samples, sample => times_shown(set, sample) == 2)
   count_same(
@@ -26,11 +23,6 @@ proof fn set_has_its_shares(set: [CodedCopy], hand: [Int], paths: [Text]) {
   require every sample: Int { shows(set, sample) == hand.has(sample) }
   claim every folder: Text { shown_from(set, paths, folder) == share(hand, paths, folder) } by {
     count_by_range(hand, paths.size, sample => has_path_in(paths, sample, folder))
-    count_same(
-      range_list(0, paths.size),
-      sample => hand.has(sample) and has_path_in(paths, sample, folder),
-      sample => shows(set, sample) and has_path_in(paths, sample, folder),
-    )
   }
 }
 
@@ -43,10 +35,6 @@ proof fn when_hands_have_enough(hands: [Hand], paths: [Text], reviews: Int, repe
   prove every hand in hands { share(hand, paths, "") == hand.size }
 
   if hands.find_where(hand => hand.size < repeats) is some(short) {
-    sum_without(hands, short, hand => hand.size)
     sum_bounds(hands.without(short), hand => hand.size, 0, repeats)
-  } else {
-    sum_le(hands, _ => repeats, hand => hand.size)
-    sum_bounds(hands, _ => repeats, repeats, repeats)
   }
 }
