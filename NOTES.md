@@ -8,6 +8,10 @@
   was taken, stays there.
 - **What should a set be balanced over?** The spec doesn't say. Here it's every folder of the labeled
   tree, at every depth, so it doesn't matter which level names the formula.
+- **Should a deal refuse a `--key` or an `--out` inside an earlier deal?** It knows only its own
+  `--out`, so `--key round1/ann/key2.csv` is accepted, though Ann might then get that key. To notice,
+  it would have to read the folders above both, which its limits don't allow. Until then, rules 6 and
+  7 rely on whoever deals not naming such a place.
 
 ## Rules that must always hold
 1. Each sample goes to exactly the requested number of different reviewers.

@@ -41,24 +41,47 @@ line, and 3 if the results were printed but some copies have no grade.
 
 ## What's proved, and what's tested
 
-Proved:
-- The plan for a deal gives each sample to exactly the requested number of reviewers, and the key's
-  rows name the plan's codes and samples. That the folders match the key is only tested.
-- A sample's bytes are written only after a search of those same bytes found no label. That's checked
-  as each copy is made. That the search finds every spelling of a label is only tested.
-- The code that fills a reviewer's folder never makes a hard link, a symbolic link or a clone.
-- No reviewer's folder is moved into place unless the key has been saved and no set failed.
+Proved of the plan for a deal, for any tree and any random draws:
+- Each sample goes to exactly the requested number of different reviewers.
+- No reviewer has two samples more than another, of any folder or in all.
+- Each reviewer has just the requested number of repeats, all of different samples. None is next to
+  its first showing, unless the reviewer has just one sample.
+- No two copies share a code, and each set is in the order of its codes.
+- A plan is refused only if there are too few samples for each reviewer to have that many repeats.
+- The key's rows for a set name its codes and samples. A row has a `repeat_of` just if that reviewer
+  has an earlier copy of the same sample, and it names that copy.
+
+Proved of what's done on the disk:
+- The program never asks for a hard link, a symbolic link or a clone. Only the code that writes a
+  copy, a sheet or the key writes to a file, and `unblind` changes nothing.
+- No reviewer's folder is moved into place until every copy in each reviewer's set has been written,
+  and then the key saved.
+- The only tree that's ever removed is `.unfinished`, from the very folder that the deal opened.
+
+Proved of the grades:
 - Matching grades with the key puts each against its own code, and neither drops nor invents one. It
-  refuses just a code that's unknown, is in the key twice, or has two grades. Reading the sheets and
-  printing the results are only tested.
-- `unblind` changes no file.
+  refuses just a code that's unknown, is in the key twice, or has two grades.
 
-Checked as it runs: nothing is written outside `--out` and `--key`, and a sample that changes after it
-was first searched stops the deal.
+Checked as it runs, with a proof that the check is always made:
+- The bytes of each copy are searched for labels again, and compared with the checksum that its sample
+  had when it was first searched. A label or a difference stops the deal.
+- Once all the sets are written, and before the key is saved, the key's path mustn't lead into
+  `--out`. Someone who changes a link in the instant between the two could still get past that.
 
-Only tested: the balance of the sets, the repeats, that codes are unique and orders random, times and
-modes on a real disk, padding, and what's left by a kill, a power cut, a failing disk or two deals
-at once.
+The limits in package.stet also refuse, as it runs, a write outside `--out` and `--key`.
+
+Only tested:
+- What joins the proved parts: that the options and the tree reach the plan, that each set lands in
+  its own reviewer's folder, and that the saved key has all the rows.
+- That the search finds every spelling of a label, and that a labeled file is held back and doesn't
+  stop the deal.
+- That codes, orders and the choice of repeats are random. The proofs are about plans that are
+  returned, and don't show that drawing them ends or that nothing panics.
+- Times, modes and the order of creation on a real disk, and padding.
+- That `--out` and `--key` are new and outside the labeled tree, even through links, and that the
+  originals and an earlier deal are left alone.
+- What's left by a signal, a kill, a power cut, a failing disk or two deals at once.
+- Reading the key and the sheets, comparing the repeats, and printing the results.
 
 Samples are read into memory one at a time. Dealing 2 GB of photographs to three reviewers each took
 about 30 seconds, and 100,000 small files about 16.
