@@ -43,6 +43,23 @@ test "every folder is shared evenly, at every depth" (
   for folder in Folder.all { expect is_even(hands, paths, folder) }
 }
 
+// Returns a study with a pilot of this many photographs, and then batches that are all alike.
+fn batches_after(pilot: Size, batches: Size, batch: [Text]) -> List<Text> {
+  var paths = List.filled_by(pilot, number => "a-pilot/{number}.jpg")
+  for number in 0..batches {
+    for path in batch { paths.push("batch{number}/{path}") }
+  }
+
+  paths
+}
+
+test "after an odd pilot, neither reviewer gets every batch's placebo" {
+  paths = batches_after(1, 40, ["active/1.jpg", "placebo/1.jpg"])
+  for hand in deal(paths, 2, 1) {
+    expect 0 < hand.count(sample => paths[sample].contains("placebo")) < 40
+  }
+}
+
 test "any two reviewers have samples in common, so that they can be compared" {
   hands = deal(paths_in(List.filled(200, Folder.a)), 4, 2)
   for one in hands {
