@@ -60,6 +60,22 @@ test "after an odd pilot, neither reviewer gets every batch's placebo" {
   }
 }
 
+// Each batch moves a share by less than one, either way. If the batches are dealt by fair draws,
+// 400 of them move it by 60 less often than once in ten million times.
+test "a formula that's spread over many batches favors no reviewer" {
+  (reviewers, reviews) = each((2, 1), (3, 1), (3, 2), (4, 2))
+  formulas: List<Text> = ["active", "placebo"]
+  sizes = [each(1..=2), each(1..=3)]
+  batch = [0, 1].flat_map(at => List.filled_by(sizes[at], n => "{formulas[at]}/{n}.jpg"))
+  paths = batches_after(each(0..=2), 400, batch)
+  for hand in deal(paths, reviewers, reviews) {
+    for at, formula in formulas {
+      fair_share = 400 * sizes[at] * reviews / reviewers
+      expect (hand.count(sample => paths[sample].contains(formula)) - fair_share).abs() < 60
+    }
+  }
+}
+
 test "any two reviewers have samples in common, so that they can be compared" {
   hands = deal(paths_in(List.filled(200, Folder.a)), 4, 2)
   for one in hands {
