@@ -7,7 +7,10 @@
   pixels of a repeat are the same, and whatever a camera wrote inside a picture, such as the time it
   was taken, stays there.
 - **What should a set be balanced over?** The spec doesn't say. Here it's every folder of the labeled
-  tree, at every depth, so it doesn't matter which level names the formula.
+  tree, at every depth. So a formula is shared evenly if it has one folder. If it's spread over
+  several, as in batch1/placebo and batch2/placebo, each of those is even, but its total is left to
+  fair chance, as it is if only the files' names give it. To even that total too, a deal would have to
+  be told which part of a path is the formula, since not every part can be even at once.
 - **Should a deal refuse a `--key` or an `--out` inside an earlier deal?** It knows only its own
   `--out`, so `--key round1/ann/key2.csv` is accepted, though Ann might then get that key. To notice,
   it would have to read the folders above both, which its limits don't allow. Until then, rules 6 and

@@ -21,6 +21,8 @@ That gives each sample to two of the three reviewers, and each reviewer one repe
 file that it held back for containing a label, or skipped. Hand round1/ann to Ann, and keep key.csv
 to yourself. Her folder has copies such as KMSLZTSN.jpg, and a grades.csv to fill in.
 
+- **Keep each formula in one folder,** as in placebo/batch1 and not batch1/placebo. Every folder is
+  shared evenly, but a reviewer's total from several folders of the same name is left to chance.
 - **Use `--pad` unless the copies have to be byte for byte.** Without it, a reviewer who sorts by size
   can spot the repeats. It adds filler after each JPEG, PNG or TIFF, so that all the copies are as
   large as the largest and no two have the same checksum.
@@ -75,8 +77,8 @@ Only tested:
   its own reviewer's folder, and that the saved key has all the rows.
 - That the search finds every spelling of a label, and that a labeled file is held back and doesn't
   stop the deal.
-- That codes, orders and the choice of repeats are random. The proofs are about plans that are
-  returned, and don't show that drawing them ends or that nothing panics.
+- That codes, orders, who gets which samples and the choice of repeats are random. The proofs are
+  about plans that are returned, and don't show that drawing them ends or that nothing panics.
 - Times, modes and the order of creation on a real disk, and padding.
 - That `--out` and `--key` are new and outside the labeled tree, even through links, and that the
   originals and an earlier deal are left alone.

@@ -6,8 +6,8 @@ import ./counting { are_different_below }
 // The samples that one reviewer gets.
 pub type Hand = List<Int>
 
-// For each folder, how many of its samples each reviewer has had.
-type DealtFrom = Map<Text, List<Int>>
+// Something that's directly in a folder: a sample, or a subfolder with all that's below it.
+type Entry = sample(Int) | subfolder(Text)
 
 // A folder is written as the start of its paths, such as "a/b/", and "" is the whole tree.
 pub spec fn is_in(path: Str, folder: Str) -> Bool {
@@ -32,27 +32,17 @@ pub spec fn is_balanced(hands: [Hand], paths: [Text]) -> Bool {
 }
 
 // Puts the items in an order that nobody can predict, which a seeded generator wouldn't.
-pub fn shuffle(edit items: List<Int>) {
+pub fn shuffle<T>(edit items: List<T>) {
   claim is_permutation(items, old items)
 
   for last in reverse 1..items.size { items.swap(last, Random.below(last + 1)) }
 }
 
-fn shuffled_numbers(count: Size) -> List<Int> {
-  claim result.size == count and are_different_below(result, count)
-  claim every number in 0..count { result.has(number) }
-
-  var numbers = List.filled_by(count, number => number)
-  shuffle(edit numbers)
-  numbers
-}
-
 // Returns a hand for each reviewer. `paths` are the samples' paths in the labeled tree, and each
 // sample goes to `reviews` reviewers.
 //
-// Each goes to those who have had the fewest from the folders around it. As each folder is finished
-// before the next is begun, no folder then disagrees with another about whose turn it is, and so
-// all of them stay even at once (see proofs/balance.stet).
+// Each folder is dealt by itself, and only then is it decided whose hands those are. If reviewers
+// took turns through the tree, the same one could get the same formula in batch after batch.
 pub fn deal(paths: [Text], reviewers: Size, reviews: Size) -> List<Hand> {
   require reviews <= reviewers
   claim result.size == reviewers
@@ -61,155 +51,78 @@ pub fn deal(paths: [Text], reviewers: Size, reviews: Size) -> List<Hand> {
   claim result.sum(hand => hand.size) == reviews * paths.size
   claim is_balanced(result, paths)
 
-  var hands = List.filled(reviewers, List<Int>())
-  var dealt_from = DealtFrom()
-  order = folder_by_folder(paths)
-  for done, sample in order {
-    invariant every other: Int {
-      hands.count(hand => hand.has(other)) == if order[..done].has(other) { reviews } else { 0 }
-    }
-
-    invariant hands.sum(hand => hand.size) == reviews * done
-    invariant every hand in hands {
-      every given in hand { order[..done].has(given) }
-    }
-
-    // The hands are even after every sample, and not just at the end.
-    invariant is_balanced(hands, paths) and counts_shares(dealt_from, hands, paths)
-
-    // The folders that aren't finished agree about whose turn it is.
-    invariant done == 0 or folders_agree(hands, paths, paths[order[done - 1]])
-
-    proof next_folders_agree(hands, paths, order, done)
-    spec before = hands
-    folders = folders_around(paths[sample])
-    loads = loads_in(folders, dealt_from, reviewers)
-    panel = least_loaded(loads, reviews)
-    proof least_loaded_are_due(panel, loads, hands, paths, paths[sample], folders, dealt_from)
-    give(sample, panel, edit hands)
-    record(folders, panel, reviewers, edit dealt_from)
-    prove adds_to_shares(before, hands, panel, paths, paths[sample])
-    proof giving_keeps_balance(before, hands, panel, paths, paths[sample])
-  }
-
+  samples = List.filled_by(paths.size, sample => sample)
+  prove every sample in 0..paths.size { samples.has(sample) }
+  var hands = deal_part(samples, "", paths, reviewers, reviews)
+  spec before = hands
+  shuffle(edit hands)
+  proof order_of_hands_is_free(before, hands, samples, paths, reviews)
   hands
 }
 
-// Returns how many samples each reviewer has had from these folders, added together.
-fn loads_in(folders: [Text], dealt_from: DealtFrom, reviewers: Size) -> List<Int> {
-  proved require has_room_for(dealt_from, reviewers)
-  claim result.size == reviewers
-  claim every at in 0..reviewers {
-    result[at] == folders.sum(folder => counted(dealt_from, folder, at))
+// Deals some of the samples that are below `folder`, into hands that belong to nobody yet.
+fn deal_part(
+  samples: [Int],
+  folder: Str,
+  paths: [Text],
+  reviewers: Size,
+  reviews: Size,
+) -> List<Hand> {
+  proved require reviews <= reviewers and are_different_below(samples, paths.size)
+  proved require are_all_in(samples, paths, folder)
+  claim result.size == reviewers and is_deal_of(result, samples, paths, reviews)
+
+  if samples.size <= 1 {
+    hands = List.filled(reviews, copy samples) + List.filled(reviewers - reviews, Hand())
+    proof lone_sample_is_dealt(hands, samples, paths, reviews)
+    return hands
   }
 
-  var loads = List.filled(reviewers, 0)
-  for folder in folders {
-    counts = dealt_from.get(folder) else continue
-    for reviewer, count in counts { loads[reviewer] += count }
-  }
+  var entries = Set.of(samples.map(sample => entry_of(sample, folder, paths))).keys()
+  prove every sample in samples { entries.has(entry_of(sample, folder, paths)) }
+  if entries is [:subfolder(inner)] { return deal_part(samples, inner, paths, reviewers, reviews) }
 
-  loads
+  shuffle(edit entries)
+  (one, other) = split(samples, Set.of(entries[..entries.size / 2]), folder, paths)
+  one_deal = deal_part(one, folder, paths, reviewers, reviews)
+  other_deal = deal_part(other, folder, paths, reviewers, reviews)
+
+  // One half's small hands go with the other's large ones, and otherwise they're paired at random.
+  (rising, falling) = (by_size(one_deal), by_size(other_deal).reversed())
+  joined = List.filled_by(reviewers, at => rising[at] + falling[at])
+  proof order_of_hands_is_free(one_deal, rising, one, paths, reviews)
+  proof order_of_hands_is_free(other_deal, falling, other, paths, reviews)
+  proof joining_keeps_balance(joined, rising, falling, one, other, paths, reviews)
+  proof joining_keeps_samples(joined, rising, falling, samples, one, other, reviews)
+  joined
 }
 
-// Counts one more sample from each of the folders for each reviewer on the panel.
-fn record(folders: [Text], panel: [Int], reviewers: Size, edit dealt_from: DealtFrom) {
-  proved require folders.all_distinct(folder => folder) and are_different_below(panel, reviewers)
-  proved require has_room_for(dealt_from, reviewers)
-  claim has_room_for(dealt_from, reviewers)
-  claim every folder: Text {
-    every at in 0..reviewers {
-      counted(dealt_from, folder, at)
-        == counted(old dealt_from, folder, at) + Int(folders.has(folder) and panel.has(at))
-    }
-  }
-
-  for done, folder in folders {
-    invariant has_room_for(dealt_from, reviewers)
-    invariant every other: Text {
-      every at in 0..reviewers {
-        counted(dealt_from, other, at)
-          == counted(old dealt_from, other, at) + Int(folders[..done].has(other) and panel.has(at))
-      }
-    }
-
-    add_one_each(panel, edit dealt_from.get_or_insert_by(folder, () => List.filled(reviewers, 0)))
-  }
+// For a/b/c.jpg in the folder "a/", returns the subfolder "a/b/".
+fn entry_of(sample: Int, folder: Str, paths: [Text]) -> Entry {
+  path = paths[sample]
+  slash = path[folder.size..].find('/') else return :sample(sample)
+  :subfolder(path[..folder.size + slash + 1])
 }
 
-fn add_one_each(panel: [Int], edit counts: List<Int>) {
-  proved require are_different_below(panel, counts.size)
-  claim counts.size == old counts.size
-  claim every at in 0..counts.size { counts[at] == (old counts)[at] + Int(panel.has(at)) }
+// Returns the samples that are in the chosen entries of `folder`, and the rest.
+fn split(samples: [Int], chosen: Set<Entry>, folder: Str, paths: [Text]) -> (List<Int>, List<Int>) {
+  proved require are_different_below(samples, paths.size) and are_all_in(samples, paths, folder)
+  claim are_halves_of(result.0, result.1, samples)
+  claim divide_no_subfolder(result.0, result.1, paths)
 
-  for reviewer in panel { counts[reviewer] += 1 }
+  (
+    samples.filter(sample => chosen.has(entry_of(sample, folder, paths))),
+    samples.filter(sample => not chosen.has(entry_of(sample, folder, paths))),
+  )
 }
 
-fn give(sample: Int, panel: [Int], edit hands: List<Hand>) {
-  proved require are_different_below(panel, hands.size)
-  proved require hands.count(hand => hand.has(sample)) == 0
-  claim hands.size == old hands.size
-  claim hands.count(hand => hand.has(sample)) == panel.size
-  claim hands.sum(hand => hand.size) == (old hands).sum(hand => hand.size) + panel.size
-  claim every other: Int {
-    other == sample
-      or hands.count(hand => hand.has(other)) == (old hands).count(hand => hand.has(other))
-  }
+// Returns the hands from the smallest to the largest, with ties broken at random.
+fn by_size(hands: [Hand]) -> List<Hand> {
+  claim is_permutation(result, hands)
+  claim result.sorted((one, other) => one.size < other.size)
 
-  claim every at, hand in hands {
-    hand == if panel.has(at) { (old hands)[at] + [sample] } else { (old hands)[at] }
-  }
-
-  for done, reviewer in panel {
-    invariant every at, hand in hands {
-      hand == if panel[..done].has(at) { (old hands)[at] + [sample] } else { (old hands)[at] }
-    }
-
-    hands[reviewer].push(sample)
-  }
-}
-
-// Returns the samples with all that's below a folder kept together, and otherwise at random.
-fn folder_by_folder(paths: [Text]) -> List<Int> {
-  claim result.size == paths.size and are_different_below(result, paths.size)
-  claim every sample in 0..paths.size { result.has(sample) }
-  claim keeps_folders_together(result, paths)
-
-  var samples = shuffled_numbers(paths.size)
-  samples.sort_by(sample => folder_of(paths[sample]))
-  proof sorting_keeps_folders_together(samples, paths)
-  samples
-}
-
-// For a/b/c.jpg, returns "a/b/".
-fn folder_of(path: Str) -> Str {
-  claim every folder: Text { is_in(path, folder) == is_in(result, folder) }
-
-  if path.find_last('/') is some(slash) { path[..slash + 1] } else { "" }
-}
-
-// For a/b/c.jpg, returns "", "a/" and "a/b/".
-fn folders_around(path: Str) -> List<Text> {
-  claim result.all_distinct(folder => folder)
-  claim every folder: Text { result.has(folder) == is_in(path, folder) }
-
-  var folders: List<Text> = [""]
-  for at, byte in path.bytes {
-    if byte == '/' { folders.push(path[..at + 1]) }
-  }
-
-  folders
-}
-
-// Returns the `count` reviewers whose loads are lowest. Ties are broken at random, so that the same
-// reviewers aren't always paired.
-fn least_loaded(loads: [Int], count: Size) -> List<Int> {
-  require count <= loads.size
-  claim result.size == count and are_different_below(result, loads.size)
-  claim are_least_loaded(result, loads)
-
-  var reviewers = shuffled_numbers(loads.size)
-  reviewers.sort_by_int(reviewer => loads[reviewer])
-  reviewers.truncate(count)
-  reviewers
+  var ordered = copy hands
+  shuffle(edit ordered)
+  ordered.sort_by_int(hand => hand.size)
+  ordered
 }
