@@ -70,6 +70,17 @@ pub fn plan(paths: [Text], reviewers: Size, reviews: Size, repeats: Size) -> Lis
       and every sample in 0..paths.size { result.count(set => shows(set, sample)) == reviews }
   }
 
+  // No reviewer sees two samples more than another, of any folder or in all.
+  claim if succeeds {
+    every one in result {
+      every other in result {
+        every folder: Text {
+          shown_from(one, paths, folder) <= shown_from(other, paths, folder) + 1
+        }
+      }
+    }
+  }
+
   claim if succeeds {
     every set in result {
       has_just_repeats(set, paths.size, repeats) and keeps_repeats_apart(set)
@@ -87,6 +98,12 @@ pub fn plan(paths: [Text], reviewers: Size, reviews: Size, repeats: Size) -> Lis
   hands = dealing.deal(paths, reviewers, reviews)
   proof when_hands_have_enough(hands, paths, reviews, repeats)
   for done, hand in hands {
+    invariant sets.size == done and every at, set in sets {
+      every folder: Text {
+        shown_from(set, paths, folder) == share(hands[at], paths, folder)
+      }
+    }
+
     invariant every sample: Int {
       sets.count(set => shows(set, sample)) == hands[..done].count(dealt => dealt.has(sample))
     }
