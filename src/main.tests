@@ -4,8 +4,10 @@ import file_details
 import sha256
 import sim
 import system
+import tasks
 import server/scenarios {
-  CommandResult, main_host, power_loss, read_file, read_file_bytes, run_command, write_file,
+  CommandResult, main_host, power_loss, read_file, read_file_bytes, run_command, set_disk_fault,
+  start_command, write_file,
 }
 import ./key
 
@@ -296,6 +298,18 @@ test "a deal whose key can't be saved leaves nothing" with scenarios {
   with_tool(() => {
     expect_refusal(small_deal.replace("key.csv", "missing/key.csv"), 1, "no such file")
     expect not has_folder("out")
+  })
+}
+
+// A slow sync stands in for the time that it takes to remove a large deal.
+test "an interrupted deal leaves nothing, even if its copies are slow to remove" with scenarios {
+  with_tool(() => {
+    set_disk_fault(:slow(each(10s, 2m)))
+    deal = start_command(small_deal)
+    while not has_folder("out/.unfinished/ann") { _ = tasks.sleep(1s) }
+    deal.signal(:int)
+    expect deal.wait_for_exit(24h) == 130
+    expect not has_folder("out") and read_file("key.csv") is none
   })
 }
 
