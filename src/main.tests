@@ -313,6 +313,27 @@ test "an interrupted deal leaves nothing, even if its copies are slow to remove"
   })
 }
 
+// A small deal has fewer syncs than this, as the test checks.
+const syncs = 30
+
+test "a signal at any point on a slow disk leaves the whole deal or nothing" with scenarios {
+  with_tool(() => {
+    (delay, sync) = (each(10s, 2m), each(0..=syncs))
+    set_disk_fault(:slow(delay))
+    deal = start_command(small_deal)
+    _ = tasks.sleep(delay * sync + 1s)
+    if sync == syncs { expect deal.exit_code() == 0 }
+    deal.signal(:term)
+    expect deal.wait_for_exit(24h) is some(0 | 143)
+    if read_file("key.csv") is none {
+      expect not has_folder("out")
+    } else {
+      for reviewer in ["ann", "bob"] { expect_whole_set(reviewer) }
+      expect not has_folder("out/.unfinished")
+    }
+  })
+}
+
 test "what a killed deal left is recognized" with scenarios {
   with_tool(() => {
     write_file("out/.unfinished/ann/BBBBBBBB.jpg", "")
