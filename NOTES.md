@@ -49,8 +49,9 @@
 - `--out` and `--key` have to be new, in folders that exist and outside the labeled tree, and the key
   can't be in `--out`. Links are followed to decide that. One that leads into `--out` only once the
   deal has made it is noticed after the copying, and the copies are then removed.
-- A deal that fails or is interrupted before its key is saved removes its copies. One that's killed, or
-  fails later, may leave the key and `.unfinished` in `--out`. Remove them and deal again.
+- A deal that fails or is interrupted before its key is saved removes its copies, however long that
+  takes. One that's killed, gets a second Ctrl-C, or fails later, may leave the key and `.unfinished`
+  in `--out`. Remove them and deal again.
 - If a link or a folder on the way to `--out` is changed while the copies are made, the deal fails.
   It removes its own copies, and may leave their empty folder.
 - A sheet needs the columns `code` and `grade`, and may have others. Its header decides whether

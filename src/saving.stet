@@ -4,6 +4,7 @@ import error
 import file_details
 import io
 import sockets
+import tasks
 import ./folders { Source }
 import ./key
 import ./sets { ReviewSet }
@@ -45,11 +46,12 @@ pub fn save_deal(out: Path, key_path: Path, names: [Text], planned: [ReviewSet],
     removed == stage_name and any open_empty(_) returned opened { identical(opened, folder) }
   }
 
-  (_, received) = sockets.until_signal([:int, :term, :hup], 1m, () => {
+  // A large deal takes minutes to remove, so no cleanup has a time limit. A second Ctrl-C ends it.
+  (_, received) = sockets.until_signal([:int, :term, :hup], forever, () => {
     // This fails if the folder exists, so two deals can't both write to it.
     file_details.make_folder(out, 0o700)
     fill(out, key_path, names, planned, source) catch e {
-      as_cleanup(() => remove_if_empty(out))
+      tasks.uncanceled(forever, () => remove_if_empty(out))
       fail e
     }
   })
@@ -62,11 +64,11 @@ pub fn save_deal(out: Path, key_path: Path, names: [Text], planned: [ReviewSet],
 fn fill(out: Path, key_path: Path, names: [Text], planned: [ReviewSet], source: Source) {
   top = open_empty(out)
   save_key(top, out, key_path, stage(top, names, planned, source)) catch e {
-    as_cleanup(() => discard(top))
+    tasks.uncanceled(forever, () => discard(top))
     fail e
   }
 
-  as_cleanup(() => reveal_folders(top, names))
+  tasks.uncanceled(forever, () => reveal_folders(top, names))
 }
 
 fn open_empty(path: Path) -> io.Folder {
