@@ -213,6 +213,14 @@ test "a deal that can't be made is refused" with scenarios {
   })
 }
 
+test "an option that's given twice is refused, so that neither is ignored" with scenarios {
+  with_tool(() => {
+    write_file("more", "formula-a\n")
+    again = each("--labels more", "--reviewers dee,eve", "--reviews 1", "--key other.csv")
+    expect_refusal("{usual_deal} {again}", 2, "was given twice")
+  })
+}
+
 test "a deal replaces nothing, and keeps its key and its folders apart" with scenarios {
   with_tool(() => {
     expect_refusal(usual_deal.replace("key.csv", "out/key.csv"), 1, "inside --out")
