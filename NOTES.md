@@ -35,6 +35,7 @@
   longer word, in UTF-8, UTF-16 or Latin-1, and in any case. Outside ASCII, that means as it's listed,
   all lower or all upper, with its accents composed or not.
 - The list of labels is UTF-8 and can't be empty. Blank lines and spaces around a label are ignored.
+- An option can't be given twice, so several lists of labels have to be joined into one.
 - The copies keep an extension only if all the samples share it and it has no label in it. It's put in
   lower case, and .jpeg and .tiff become .jpg and .tif.
 - A code is eight consonants, and no two copies in a deal share one, even for different reviewers.

@@ -42,6 +42,6 @@ fn run(command: Command) -> u8 {
 }
 
 fn main() -> u8 {
-  command = cli.read<Command>("blind") catch e { return cli.report(e) }
+  command = cli.read<Command>("blind", reject_repeats: true) catch e { return cli.report(e) }
   run(command) catch e { io.report(1, "blind: {e}") }
 }
