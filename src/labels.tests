@@ -50,6 +50,20 @@ test "a label in mixed case is found as it's listed" {
   expect found("\u{c9}t\u{ff}", contents) is not none
 }
 
+test "a label is found with a capital letter, in any alphabet" {
+  expect found("плацебо", "Плацебо") == "плацебо"
+}
+
+test "a label is found as XMP escapes it" {
+  expect found("R&D-007", "<rdf:li>R&amp;D-007</rdf:li>") == "R&D-007"
+}
+
+test "what can't be seen in a pasted label doesn't keep it from being found" {
+  for listed in ["\u{202a}Formula A", "Formula\u{a0}A"] {
+    expect found(listed, "Formula A") == listed
+  }
+}
+
 test "a list's byte-order mark, line endings and stray spaces aren't part of its labels" {
   list = "\u{feff}one\r\n\r\n  two words\u{a0}\rthree"
   for label in ["one", "two words", "three"] { expect found(list, label) == label }
