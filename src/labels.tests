@@ -64,6 +64,32 @@ test "what can't be seen in a pasted label doesn't keep it from being found" {
   }
 }
 
+// One phrase, as people capitalize it.
+const phrases: List<Text> = [
+  "été d'\"études\" & <élevé>",
+  "Été d'\"études\" & <élevé>",
+  "Été D'\"Études\" & <Élevé>",
+  "ÉTÉ D'\"ÉTUDES\" & <ÉLEVÉ>",
+]
+
+// Returns the text as it's stored plainly, or by one of the programs that write XMP.
+fn each_way_stored(text: Str) -> Text {
+  element = text.replace("&", "&amp;").replace("<", "&lt;").replace(">", "&gt;")
+  attribute = element.replace("\"", "&quot;")
+  each(Text(text), element, attribute, attribute.replace("'", each("&#39;", "&apos;")))
+}
+
+test "however a phrase is typed or pasted, it's found however it's capitalized and stored" {
+  typed = each(phrases)
+  listed = each(typed, "\u{200e} {typed}\u{202c}", typed.replace(" ", "\u{ad}\u{202f}"))
+  contents = encoded(each_way_stored(each(phrases)), each(Encoding.all)) else panic("it's Latin-1")
+  expect found(listed, contents) == listed
+}
+
+test "a label that needs its invisible characters is still found with them" {
+  expect found("دارو\u{200c}نما", "دارو\u{200c}نما") is not none
+}
+
 test "a list's byte-order mark, line endings and stray spaces aren't part of its labels" {
   list = "\u{feff}one\r\n\r\n  two words\u{a0}\rthree"
   for label in ["one", "two words", "three"] { expect found(list, label) == label }
@@ -71,6 +97,7 @@ test "a list's byte-order mark, line endings and stray spaces aren't part of its
 
 test "a list that would hold nothing back is refused" {
   expect Labels.parse(" \n\n") fails BadList.no_labels
+  expect Labels.parse("\u{200b} \u{200e}\n") fails BadList.no_labels
   expect Labels.parse("l\0o\0t\0") fails BadList.not_text
   expect Labels.parse([0xff, 0xfe, 'l', 0]) fails BadList.not_text
 }
