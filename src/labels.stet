@@ -24,7 +24,7 @@ pub fn Labels.parse(list: [u8]) -> Labels {
   text = list.utf8() else fail BadList.not_text
   if text.has(0) { fail BadList.not_text }
   lines = text.replace("\u{feff}", "").split_in(line_ends).map(line => Text(unicode.trim(line)))
-  listed = lines.filter(line => not line.is_empty())
+  listed = lines.filter(line => not as_seen(line).is_empty())
   if listed.is_empty() { fail BadList.no_labels }
   Labels.of(listed)
 }
@@ -46,21 +46,65 @@ pub fn Labels.find(self, contents: [u8]) -> Finding? {
   Finding { label: @spellings[found.index].label, offset: found.start }
 }
 
-// The search only ignores the case of ASCII letters, so other letters need a spelling for each
-// case. Exif, XMP and PNG's text between them use all of these encodings.
+// Exif, XMP and PNG's text between them use all of these encodings.
 fn spellings_of(label: Str) -> List<List<u8>> {
   var spellings = List<List<u8>>()
-  for cased in [Text(label), unicode.lower(label), unicode.upper(label)] {
-    for form in [cased, unicode.nfc(cased), unicode.nfd(cased)] {
-      var units = List<u16>()
-      units.extend_utf16(form)
-      spellings.push_unique(copy form.bytes)
-      spellings.push_unique(units.flat_map(unit => copy unit.le_bytes()[..]))
-      spellings.push_unique(units.flat_map(unit => copy unit.be_bytes()[..]))
-      is_latin_1 = units.all(unit => unit <= 0xff)
-      if is_latin_1 { spellings.push_unique(units.map(unit => u8(unit))) }
-    }
+  for form in forms_of(label) {
+    var units = List<u16>()
+    units.extend_utf16(form)
+    spellings.push_unique(copy form.bytes)
+    spellings.push_unique(units.flat_map(unit => copy unit.le_bytes()[..]))
+    spellings.push_unique(units.flat_map(unit => copy unit.be_bytes()[..]))
+    is_latin_1 = units.all(unit => unit <= 0xff)
+    if is_latin_1 { spellings.push_unique(units.map(unit => u8(unit))) }
   }
 
   spellings
+}
+
+// Returns the texts that a file may have for this label.
+fn forms_of(label: Str) -> Set<Text> {
+  typed = [Text(label), as_seen(label)].filter(text => not text.is_empty())
+  cased = Set.of(typed.flat_map(text => cases_of(text))).keys()
+  accented = Set.of(cased.flat_map(text => [text, unicode.nfc(text), unicode.nfd(text)])).keys()
+  Set.of(accented + accented.flat_map(text => as_in_xmp(text)))
+}
+
+// A label that was pasted into the list may have invisible marks or no-break spaces.
+fn as_seen(label: Str) -> Text {
+  var visible = ""
+  for c in label.chars {
+    if not unicode.is_default_ignorable(c) { visible.push_char(c) }
+  }
+
+  unicode.words(visible).join(" ")
+}
+
+// The search only ignores the case of ASCII letters, so other letters need a form for each case.
+fn cases_of(label: Str) -> List<Text> {
+  lower = unicode.nfc(unicode.lower(label))
+  [
+    label,
+    lower,
+    unicode.upper(label),
+    capitalized(lower, every_word: false),
+    capitalized(lower, every_word: true),
+  ]
+}
+
+fn capitalized(lower: Str, every_word: Bool) -> Text {
+  var text = "", wants_capital = true
+  for c in lower.chars {
+    text.push_char(if wants_capital { unicode.title_char(c) } else { c })
+    wants_capital = not unicode.is_letter(c) and (wants_capital or every_word)
+  }
+
+  text
+}
+
+// XMP is XML, and the programs that write it differ in which quotes they escape.
+fn as_in_xmp(text: Str) -> List<Text> {
+  escaped = text.replace("&", "&amp;").replace("<", "&lt;").replace(">", "&gt;")
+  quoted = escaped.replace("\"", "&quot;")
+  [escaped, quoted, quoted.replace("'", "&#39;"), quoted.replace("'", "&apos;")]
 }
