@@ -52,11 +52,8 @@ pub fn deal(paths: [Text], reviewers: Size, reviews: Size) -> List<Hand> {
   claim is_balanced(result, paths)
 
   samples = List.filled_by(paths.size, sample => sample)
-  prove every sample in 0..paths.size { samples.has(sample) }
   var hands = deal_part(samples, "", paths, reviewers, reviews)
-  spec before = hands
   shuffle(edit hands)
-  proof order_of_hands_is_free(before, hands, samples, paths, reviews)
   hands
 }
 

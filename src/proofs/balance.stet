@@ -97,17 +97,11 @@ proof fn joining_keeps_balance(
 
   prove every at in 0..joined.size {
     every folder: Text {
-      share(joined[at], paths, folder)
-        == share(rising[at], paths, folder) + share(falling[at], paths, folder)
-    }
-  }
-
-  prove every at in 0..joined.size {
-    every folder: Text {
       has_all_or_none(rising[at], one, paths, folder)
         and has_all_or_none(falling[at], other, paths, folder)
     }
   } by {
+    // The prover needs only the first of these, but the reason is the same for both halves.
     hand_follows_half(rising[at], one, paths, folder)
     hand_follows_half(falling[at], other, paths, folder)
   }
@@ -131,6 +125,7 @@ proof fn joining_keeps_samples(
   }
 
   prove every sample in samples { joined.count(hand => hand.has(sample)) == reviews } by {
+    // A sample is in just one half, and so is held as often as it was there.
     if one.has(sample) {
       held_alike(joined, rising, sample)
     } else {

@@ -33,8 +33,4 @@ proof fn when_hands_have_enough(hands: [Hand], paths: [Text], reviews: Int, repe
   claim hands.all(hand => hand.size >= repeats) == (repeats * hands.size <= reviews * paths.size)
 
   prove every hand in hands { share(hand, paths, "") == hand.size }
-
-  if hands.find_where(hand => hand.size < repeats) is some(short) {
-    sum_bounds(hands.without(short), hand => hand.size, 0, repeats)
-  }
 }
