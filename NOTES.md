@@ -6,6 +6,13 @@
   `--pad` prevents that by adding filler after each picture. Should it be the default? Either way, the
   pixels of a repeat are the same, and whatever a camera wrote inside a picture, such as the time it
   was taken, stays there.
+- **Is it enough that `--pad` hides sizes only from a plain listing?** A compressed zip of a padded
+  folder lists sizes that pair the repeats again, and so does counting the filler's zeros. Random
+  filler would still pair them, unless the pictures don't compress at all. Only encoding each copy
+  afresh would hide it, and that changes the pictures.
+- **How hard should the search look?** It reads a file's bytes for the spellings that are listed below.
+  So it misses a label in a PNG's compressed notes, in another encoding such as Windows-1252's œ or –,
+  or in another mix of capitals outside ASCII. The alternative is to strip each picture's notes.
 - **What should a set be balanced over?** The spec doesn't say. Here it's every folder of the labeled
   tree, at every depth. So a formula is shared evenly if it has one folder. If it's spread over
   several, as in batch1/placebo and batch2/placebo, each of those is even, but its total is left to
@@ -15,6 +22,9 @@
   `--out`, so `--key round1/ann/key2.csv` is accepted, though Ann might then get that key. To notice,
   it would have to read the folders above both, which its limits don't allow. Until then, rules 6 and
   7 rely on whoever deals not naming such a place.
+- **Can anyone else change a link on the way to `--key`?** It's assumed that nobody can. Someone who
+  keeps turning one can get the key into a reviewer's folder, or into any other. The alternative is to
+  refuse a `--key` that's reached through a link.
 
 ## Rules that must always hold
 1. Each sample goes to exactly the requested number of different reviewers.

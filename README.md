@@ -25,7 +25,8 @@ to yourself. Her folder has copies such as KMSLZTSN.jpg, and a grades.csv to fil
   shared evenly, but a reviewer's total from several folders of the same name is left to chance.
 - **Use `--pad` unless the copies have to be byte for byte.** Without it, a reviewer who sorts by size
   can spot the repeats. It adds filler after each JPEG, PNG or TIFF, so that all the copies are as
-  large as the largest and no two have the same checksum.
+  large as the largest and no two have the same checksum. Compression shows the sizes again, so pack
+  a reviewer's folder with `zip -r -0` or with tar.
 - **What's in a picture isn't changed.** The search doesn't see a label that's photographed or
   compressed, and a camera's own notes, such as when the picture was taken, stay. Strip those first.
 - **Use labels of six characters or more.** Shorter ones turn up in photographs by chance.
@@ -39,7 +40,8 @@ the rows that have a `repeat_of` to count each review once. Standard error says 
 reviewer's repeats got the same grade both times.
 
 The exit code is 0 for success, even if files were held back, 1 for a failure, 2 for a wrong command
-line, and 3 if the results were printed but some copies have no grade.
+line, and 3 if the results were printed but some copies have no grade. It's 101 if a deal's report
+couldn't be printed, though the deal itself may be complete.
 
 ## What's proved, and what's tested
 
@@ -75,8 +77,8 @@ The limits in package.stet also refuse, as it runs, a write outside `--out` and 
 Only tested:
 - What joins the proved parts: that the options and the tree reach the plan, that each set lands in
   its own reviewer's folder, and that the saved key has all the rows.
-- That the search finds every spelling of a label, and that a labeled file is held back and doesn't
-  stop the deal.
+- That the search finds each spelling of a label that NOTES.md lists, and that a labeled file is held
+  back and doesn't stop the deal.
 - That codes, orders, who gets which samples and the choice of repeats are random. The proofs are
   about plans that are returned, and don't show that drawing them ends or that nothing panics.
 - Times, modes and the order of creation on a real disk, and padding.
