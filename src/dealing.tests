@@ -11,6 +11,7 @@ table Folder | prefix: Str {
 }
 
 type Few = Int where 1 <= it <= 7
+type Batches = List<(Folder, Few)> where it.size <= 64
 
 fn paths_in(folders: [Folder]) -> List<Text> {
   List.filled_by(folders.size, sample => "{folders[sample].prefix}{sample}.jpg")
@@ -34,7 +35,7 @@ test "each sample goes once to each of the requested number of reviewers" (
 }
 
 test "every folder is shared evenly, at every depth" (
-  batches: List<(Folder, Few)>,
+  batches: Batches,
   reviewers: Few,
   wanted: Few,
 ) {
