@@ -10,21 +10,10 @@
   folder lists sizes that pair the repeats again, and so does counting the filler's zeros. Random
   filler would still pair them, unless the pictures don't compress at all. Only encoding each copy
   afresh would hide it, and that changes the pictures.
-- **How hard should the search look?** It reads a file's bytes for the spellings that are listed below.
-  So it misses a label in a PNG's compressed notes, in another encoding such as Windows-1252's œ or –,
-  or in another mix of capitals outside ASCII. The alternative is to strip each picture's notes.
-- **What should a set be balanced over?** The spec doesn't say. Here it's every folder of the labeled
-  tree, at every depth. So a formula is shared evenly if it has one folder. If it's spread over
-  several, as in batch1/placebo and batch2/placebo, each of those is even, but its total is left to
-  fair chance, as it is if only the files' names give it. To even that total too, a deal would have to
-  be told which part of a path is the formula, since not every part can be even at once.
 - **Should a deal refuse a `--key` or an `--out` inside an earlier deal?** It knows only its own
   `--out`, so `--key round1/ann/key2.csv` is accepted, though Ann might then get that key. To notice,
   it would have to read the folders above both, which its limits don't allow. Until then, rules 6 and
   7 rely on whoever deals not naming such a place.
-- **Can anyone else change a link on the way to `--key`?** It's assumed that nobody can. Someone who
-  keeps turning one can get the key into a reviewer's folder, or into any other. The alternative is to
-  refuse a `--key` that's reached through a link.
 
 ## Rules that must always hold
 1. Each sample goes to exactly the requested number of different reviewers.
@@ -50,6 +39,8 @@
 - An option can't be given twice, so several lists of labels have to be joined into one.
 - The copies keep an extension only if all the samples share it and it has no label in it. It's put in
   lower case, and .jpeg and .tiff become .jpg and .tif.
+- Balance is over every folder at every depth. A formula's total over several folders, or one that
+  only the files' names give, is left to fair chance.
 - A code is eight consonants, and no two copies in a deal share one, even for different reviewers.
 - Each reviewer gets two repeats unless `--repeats` says otherwise. They're of different samples,
   chosen at random, and don't count toward `--reviews` or the balance. A deal is refused if a reviewer
@@ -62,6 +53,7 @@
 - `--out` and `--key` have to be new, in folders that exist and outside the labeled tree, and the key
   can't be in `--out`. Links are followed to decide that. One that leads into `--out` only once the
   deal has made it is noticed after the copying, and the copies are then removed.
+- Whoever can change a link on the way to `--key` is trusted.
 - A deal that fails or is interrupted before its key is saved removes its copies, however long that
   takes. One that's killed, gets a second Ctrl-C, or fails later, may leave the key and `.unfinished`
   in `--out`. Remove them and deal again.

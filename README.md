@@ -27,8 +27,9 @@ to yourself. Her folder has copies such as KMSLZTSN.jpg, and a grades.csv to fil
   can spot the repeats. It adds filler after each JPEG, PNG or TIFF, so that all the copies are as
   large as the largest and no two have the same checksum. Compression shows the sizes again, so pack
   a reviewer's folder with `zip -r -0` or with tar.
-- **What's in a picture isn't changed.** The search doesn't see a label that's photographed or
-  compressed, and a camera's own notes, such as when the picture was taken, stay. Strip those first.
+- **What's in a picture isn't changed.** The search reads the bytes as they're stored, so it doesn't
+  see a label that's photographed, is in compressed notes, or has an unusual mix of capitals outside
+  ASCII. A camera's own notes, such as when the picture was taken, stay. Strip those first.
 - **Use labels of six characters or more.** Shorter ones turn up in photographs by chance.
 
 ## Unblind
