@@ -77,6 +77,32 @@ test "a formula that's spread over many batches favors no reviewer" {
   }
 }
 
+test "any of three reviewers may get the only active photograph" {
+  paths: List<Text> = ["active/1.jpg", "placebo/1.jpg", "placebo/2.jpg"]
+  var holders = Set<Int?>()
+  for _ in 0..90 {
+    holders.add(deal(paths, 3, 1).find_where(hand => hand.has(0)))
+  }
+
+  expect holders.size == 3
+}
+
+// If the draws are fair, a count is 90 from its share less often than once in a hundred million.
+test "each reviewer is as likely as any other to get each sample" {
+  (reviewers, reviews) = each((2, 1), (3, 1), (3, 2), (5, 2))
+  folders = List.filled(each(0..=2), Folder.a)
+    + List.filled(each(0..=1), Folder.a_x)
+    + List.filled(each(1..=2), Folder.b_x)
+  paths = paths_in(folders)
+  deals = List.filled_by(900, _ => deal(paths, reviewers, reviews))
+  for reviewer in 0..reviewers {
+    for sample in 0..paths.size {
+      times = deals.count(hands => hands[reviewer].has(sample))
+      expect (times - 900 * reviews / reviewers).abs() < 90
+    }
+  }
+}
+
 test "any two reviewers have samples in common, so that they can be compared" {
   hands = deal(paths_in(List.filled(200, Folder.a)), 4, 2)
   for one in hands {

@@ -151,6 +151,39 @@ test "the folders of any study are balanced, have their repeats and match the ke
   })
 }
 
+fn write_tablets(extension: Str) {
+  write_file("tablets/active/1{extension}", "one")
+  write_file("tablets/placebo/1{extension}", "second")
+  write_file("labels.txt", "placebo\n")
+}
+
+fn tablets_deal(out: Str, key_path: Str, reviewers: Str = "ann,bob") -> Text {
+  "deal tablets --out {out} --key {key_path} --labels labels.txt --reviewers {reviewers} "
+    + "--reviews 1 --repeats 0"
+}
+
+test "the only active photograph reaches each reviewer's folder in some deal" with scenarios {
+  with_tool(() => {
+    write_tablets(".jpg")
+    write_file("tablets/placebo/2.jpg", "the third")
+    var folders = Set<Text>()
+    for round in 0..60 {
+      expect run_command(tablets_deal("round{round}", "key{round}.csv", "ann,bob,cy"))
+        == CommandResult {
+          stdout: "3 samples dealt, 0 held back, 0 skipped\nann: 1 copy\nbob: 1 copy\ncy: 1 copy\n",
+        }
+
+      for name in ["ann", "bob", "cy"] {
+        for path in files_below("round{round}/{name}/") {
+          if read_file_bytes(path) is some(bytes) and bytes.starts_with("one") { folders.add(name) }
+        }
+      }
+    }
+
+    expect folders.size == 3
+  })
+}
+
 test "what's skipped is reported, and reaches no reviewer" with scenarios {
   with_tool(() => {
     write_file("in/a/.notes", "a is the placebo")
