@@ -184,6 +184,25 @@ test "the only active photograph reaches each reviewer's folder in some deal" wi
   })
 }
 
+test "a file with a label in Windows-1252 is held back" with scenarios {
+  with_tool(() => {
+    write_tablets(".jpg")
+    write_file("labels.txt", "Formula–A\nŒstradiol\n")
+    write_file("tablets/active/2.jpg", "\u{8c}stradiol")  // Its bytes begin C2 8C.
+    write_file("tablets/active/3.jpg", concat(["Formula", [0x96], "A"]))
+    expect run_command(tablets_deal("round1", "key.csv")) == CommandResult {
+      stdout: """
+        held back active/2.jpg: it has "Œstradiol" at byte 1
+        held back active/3.jpg: it has "Formula–A" at byte 0
+        2 samples dealt, 2 held back, 0 skipped
+        ann: 1 copy
+        bob: 1 copy
+
+        """,
+    }
+  })
+}
+
 test "what's skipped is reported, and reaches no reviewer" with scenarios {
   with_tool(() => {
     write_file("in/a/.notes", "a is the placebo")
