@@ -21,7 +21,38 @@ test "a label is found in each encoding that a picture's notes use" {
 const lower_forms: List<Text> = ["g\u{e9}l\u{fc}le", "ge\u{301}lu\u{308}le"]
 const upper_forms: List<Text> = ["G\u{c9}L\u{dc}LE", "GE\u{301}LU\u{308}LE"]
 
-type Encoding = utf8 | utf16_le | utf16_be | latin_1
+type Encoding = utf8 | utf16_le | utf16_be | latin_1 | windows_1252
+
+// The characters that Windows-1252 has and Latin-1 lacks, with their bytes from Python's codec.
+const windows_extras = Map.of_pairs([
+  ('€', 0x80),
+  ('‚', 0x82),
+  ('ƒ', 0x83),
+  ('„', 0x84),
+  ('…', 0x85),
+  ('†', 0x86),
+  ('‡', 0x87),
+  ('ˆ', 0x88),
+  ('‰', 0x89),
+  ('Š', 0x8a),
+  ('‹', 0x8b),
+  ('Œ', 0x8c),
+  ('Ž', 0x8e),
+  ('‘', 0x91),
+  ('’', 0x92),
+  ('“', 0x93),
+  ('”', 0x94),
+  ('•', 0x95),
+  ('–', 0x96),
+  ('—', 0x97),
+  ('˜', 0x98),
+  ('™', 0x99),
+  ('š', 0x9a),
+  ('›', 0x9b),
+  ('œ', 0x9c),
+  ('ž', 0x9e),
+  ('Ÿ', 0x9f),
+])
 
 // Returns none if the encoding has no room for one of the characters.
 fn encoded(word: Str, encoding: Encoding) -> List<u8>? {
@@ -32,6 +63,7 @@ fn encoded(word: Str, encoding: Encoding) -> List<u8>? {
       :utf16_le => bytes.put_le16(try u16.of(Int(c)))
       :utf16_be => bytes.put_be16(try u16.of(Int(c)))
       :latin_1 => bytes.push(try u8.of(Int(c)))
+      :windows_1252 => bytes.push(try u8.of(windows_extras.get(c) else Int(c)))
     }
   }
 
@@ -48,6 +80,14 @@ test "however a label is listed, it's found in each case, form and encoding" {
 test "a label in mixed case is found as it's listed" {
   contents = encoded("\u{c9}t\u{ff}", each(Encoding.all)) else panic("it fits in any encoding")
   expect found("\u{c9}t\u{ff}", contents) is not none
+}
+
+test "each character that's only in Windows-1252 is found there, and isn't taken for another" {
+  (listed, stored) = (each(windows_extras.keys()), each(windows_extras.keys()))
+  contents = encoded("1{stored}1", :windows_1252) else panic("it's in Windows-1252")
+  is_same = listed == stored
+    or ["Šš", "Œœ", "Žž"].any(pair => { pair.contains("{listed}") and pair.contains("{stored}") })
+  expect (found("1{listed}1", contents) is not none) == is_same
 }
 
 test "a label is found with a capital letter, in any alphabet" {
@@ -83,6 +123,21 @@ test "however a phrase is typed or pasted, it's found however it's capitalized a
   typed = each(phrases)
   listed = each(typed, "\u{200e} {typed}\u{202c}", typed.replace(" ", "\u{ad}\u{202f}"))
   contents = encoded(each_way_stored(each(phrases)), each(Encoding.all)) else panic("it's Latin-1")
+  expect found(listed, contents) == listed
+}
+
+const windows_phrases: List<Text> = [
+  "œuf–šarže & l’haÿ",
+  "Œuf–šarže & l’haÿ",
+  "Œuf–Šarže & L’Haÿ",
+  "ŒUF–ŠARŽE & L’HAŸ",
+]
+
+test "a phrase that needs Windows-1252 is found there in all the same forms" {
+  typed = each(windows_phrases)
+  listed = each(typed, "\u{200e}{typed}", typed.replace(" ", "\u{a0}"), unicode.nfd(typed))
+  stored = each_way_stored(each(windows_phrases))
+  contents = encoded(stored, :windows_1252) else panic("it's in Windows-1252")
   expect found(listed, contents) == listed
 }
 
