@@ -31,10 +31,10 @@
   Hidden files and folders, links, pipes and devices are skipped. A file that can't be read stops the
   deal, and so does having no sample left.
 - Only a file's bytes are searched, since its name is expected to be labeled. A label matches inside a
-  longer word, in UTF-8, UTF-16 or Latin-1, and in any case. Outside ASCII, that means as it's listed,
-  all lower, all upper, or with a capital on its first word or on each, with its accents composed or
-  not. It also matches as XMP escapes it, as in `R&amp;D`, and as it looks in the list, without any
-  invisible characters and with plain, single spaces.
+  longer word, in UTF-8, UTF-16, Latin-1 or Windows-1252, and in any case. Outside ASCII, that means
+  as it's listed, all lower, all upper, or with a capital on its first word or on each, with its
+  accents composed or not. It also matches as XMP escapes it, as in `R&amp;D`, and as it looks in the
+  list, without any invisible characters and with plain, single spaces.
 - The list of labels is UTF-8 and can't be empty. Blank lines and spaces around a label are ignored.
 - An option can't be given twice, so several lists of labels have to be joined into one.
 - The copies keep an extension only if all the samples share it and it has no label in it. It's put in

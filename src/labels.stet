@@ -55,11 +55,24 @@ fn spellings_of(label: Str) -> List<List<u8>> {
     spellings.push_unique(copy form.bytes)
     spellings.push_unique(units.flat_map(unit => copy unit.le_bytes()[..]))
     spellings.push_unique(units.flat_map(unit => copy unit.be_bytes()[..]))
-    is_latin_1 = units.all(unit => unit <= 0xff)
-    if is_latin_1 { spellings.push_unique(units.map(unit => u8(unit))) }
+    if in_single_bytes(form) is some(bytes) { spellings.push_unique(bytes) }
   }
 
   spellings
+}
+
+// What Windows-1252 has from 0x80 to 0x9f, where Latin-1 has control characters. They agree on
+// every other byte.
+const windows_chars = "€\u{81}‚ƒ„…†‡ˆ‰Š‹Œ\u{8d}Ž\u{8f}\u{90}‘’“”•–—˜™š›œ\u{9d}žŸ".char_list()
+
+// Returns the text in Latin-1 or Windows-1252, or none if they lack one of its characters.
+fn in_single_bytes(text: Str) -> List<u8>? {
+  var bytes = List<u8>()
+  for c in text.chars {
+    bytes.push(u8.of(Int(c)) else u8(0x80 + (try windows_chars.find(c))))
+  }
+
+  bytes
 }
 
 // Returns the texts that a file may have for this label.
