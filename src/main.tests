@@ -333,6 +333,33 @@ test "--out and --key may be reached through a link" with scenarios {
   })
 }
 
+// Expects a refusal that names this folder, prints no report and leaves nothing.
+fn expect_kept_out(arguments: Str, folder: Str) {
+  before = (files_below(""), main_host().edit_disk(disk => disk.folders.keys().sorted()))
+  run = run_command(arguments)
+  expect run.exit_code == 1 and run.stdout == ""
+  expect run.stderr.contains("/{folder}, which is a reviewer's folder")
+  expect (files_below(""), main_host().edit_disk(disk => disk.folders.keys().sorted())) == before
+}
+
+test "a key or a deal can be in the top of an earlier deal, but not below it" with scenarios {
+  with_tool(() => {
+    write_tablets(".jpg")
+    write_file("round1/ann/KMSLZTSN.jpg", "old")
+    write_file("round1/ann/grades.csv", "code,grade\nKMSLZTSN,\n")
+    write_file("round1/ann/more/notes.txt", "mine\n")
+    write_file("round1/grades.csv", "code,grade\nKMSLZTSN,2\n")
+    expect_kept_out(tablets_deal("round2", "round1/ann/key2.csv"), "round1/ann")
+    expect_kept_out(tablets_deal("round1/ann/more/round2", "key2.csv"), "round1/ann")
+    expect run_command(tablets_deal("round2", "round1/key2.csv")) == CommandResult {
+      stdout: "2 samples dealt, 0 held back, 0 skipped\nann: 1 copy\nbob: 1 copy\n",
+    }
+
+    expect_kept_out(tablets_deal("round3", "round2/bob/key3.csv"), "round2/bob")
+    expect run_command(tablets_deal("round2/round3", "key3.csv")).exit_code == 0
+  })
+}
+
 const small_deal = "deal {places} --reviewers ann,bob --reviews 1 --repeats 1"
 
 fn expect_originals() {
