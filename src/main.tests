@@ -360,6 +360,82 @@ test "a key or a deal can be in the top of an earlier deal, but not below it" wi
   })
 }
 
+// Returns a deal that puts either its key or its folders in this folder.
+fn each_deal_into(folder: Str) -> Text {
+  each(
+    usual_deal.replace("key.csv", "{folder}/new"),
+    usual_deal.replace("out out", "out {folder}/new"),
+  )
+}
+
+test "however a place in a dealt folder is named, nothing is put there" with scenarios {
+  with_tool(() => {
+    write_tablets(each(".jpg", ".txt", ""))
+    expect run_command(tablets_deal("round1", "key1.csv")).exit_code == 0
+    write_file("round1/ann/more/deeper/notes", "")
+    make_link("round1", "top")
+    make_link("round1/ann/more/deeper", "inner")
+    folder = each(
+      "round1/ann",
+      "round1/ann/more/deeper",
+      "round1/ann/missing/deeper",
+      "./round1/bob/../ann/.",
+      "/here/top/ann",
+      "inner",
+      "inner/..",
+    )
+    expect_kept_out(each_deal_into(folder), "round1/ann")
+  })
+}
+
+test "a folder is a reviewer's just if it directly holds a sheet and a copy" with scenarios {
+  with_tool(() => {
+    (sheet, is_sheet) = each(
+      ("grades.csv", true),
+      ("notes.csv", false),
+      ("more/grades.csv", false),
+      ("grades.csv/notes", false),
+    )
+    (name, is_copy) = each(
+      ("BCDFGHJK", true),
+      ("LMNPQRST.jpg", true),
+      ("VWXZVWXZ.nef", true),
+      ("BCDFGHJ.jpg", false),
+      ("BCDFGHJKL.jpg", false),
+      ("BCDFGHJA.jpg", false),
+      ("bcdfghjk.jpg", false),
+      ("BCDFGHJK/1.jpg", false),
+    )
+    for path in [sheet, name] { write_file("place/{path}", "") }
+    deal = each_deal_into("place")
+    if is_sheet and is_copy {
+      expect_kept_out(deal, "place")
+    } else {
+      expect run_command(deal).exit_code == 0
+    }
+  })
+}
+
+fn set_mode(path: Path, mode: u16) {
+  main_host().edit_disk(disk => {
+    with Fs, Disk, FileInfo, FileControl = edit disk { file_details.chmod(path, mode) }
+  })
+}
+
+test "a folder that can't be listed doesn't stop a deal, or hide one above it" with scenarios {
+  with_tool(() => {
+    for path in ["grades.csv", "open/notes"] { write_file("place/closed/{path}", "") }
+    set_mode("place/closed", 0o300)
+    deal = each_deal_into("place/closed/open")
+    if each(false, true) {
+      for name in ["grades.csv", "KMSLZTSN.jpg"] { write_file("place/{name}", "") }
+      expect_kept_out(deal, "place")
+    } else {
+      expect run_command(deal).exit_code == 0
+    }
+  })
+}
+
 const small_deal = "deal {places} --reviewers ann,bob --reviews 1 --repeats 1"
 
 fn expect_originals() {
@@ -530,6 +606,27 @@ test "of two deals at once that share a folder or a key, just one succeeds" with
     for row in saved_key() {
       expect read_file("{winner}/{row.reviewer}/{row.code}.jpg") == "picture in/{row.sample}"
     }
+  })
+}
+
+test "of two deals at once, neither leaves anything in the other's reviewers' folders"
+    with scenarios {
+  with_tool(() => {
+    write_tablets(".jpg")
+    operation = each(1..=operations)
+    place = "out/{each("ann", ".unfinished/ann")}/new"
+    rival = each(tablets_deal("other", place), tablets_deal(place, "other.csv"))
+    (paused, meanwhile) = each((Text(small_deal), rival), (rival, Text(small_deal)))
+    (_, second) = sim.pause_at_file_operation(
+      operation,
+      1m,
+      () => run_command(paused),
+      _ => run_command(meanwhile),
+    )
+
+    if operation == operations { expect second is none }
+    if second is not none { expect_whole_set("ann") }
+    expect not has_folder("other") and read_file("other.csv") is none and not has_folder(place)
   })
 }
 
