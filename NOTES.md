@@ -10,10 +10,9 @@
   folder lists sizes that pair the repeats again, and so does counting the filler's zeros. Random
   filler would still pair them, unless the pictures don't compress at all. Only encoding each copy
   afresh would hide it, and that changes the pictures.
-- **Should a deal refuse a `--key` or an `--out` inside an earlier deal?** It knows only its own
-  `--out`, so `--key round1/ann/key2.csv` is accepted, though Ann might then get that key. To notice,
-  it would have to read the folders above both, which its limits don't allow. Until then, rules 6 and
-  7 rely on whoever deals not naming such a place.
+- **Should a reviewer's folder be recognized when it has no copy or no sheet?** It isn't, since the
+  ticket counts only a folder that has both. So a key can still go to a reviewer who was dealt nothing,
+  or whose grades.csv has been moved. Closing that would take a mark in each folder.
 
 ## Rules that must always hold
 1. Each sample goes to exactly the requested number of different reviewers.
@@ -25,6 +24,7 @@
 6. No reviewer's folder appears until it's complete and its key is safely saved, out of the reviewers'
    reach.
 7. The originals, an earlier deal and an earlier key are never changed.
+8. No key or new deal is ever left in a reviewer's folder, whichever deal made that folder.
 
 ## Other rules
 - Every regular file in the tree is a sample, even an empty one or one with the same bytes as another.
@@ -53,6 +53,11 @@
 - `--out` and `--key` have to be new, in folders that exist and outside the labeled tree, and the key
   can't be in `--out`. Links are followed to decide that. One that leads into `--out` only once the
   deal has made it is noticed after the copying, and the copies are then removed.
+- A folder directly in a `.unfinished` also counts as a reviewer's, since a deal may be about to hand
+  it over. A copy's extension is all that follows the first dot, and a folder is never a sheet or a copy.
+- `--out` and `--key` are checked against reviewers' folders before anything is printed, and again
+  before the key is saved. If a path comes to lead into one only during the deal, the files that were
+  held back or skipped have already been listed, and the copies are then removed.
 - Whoever can change a link on the way to `--key` is trusted.
 - A deal that fails or is interrupted before its key is saved removes its copies, however long that
   takes. One that's killed, gets a second Ctrl-C, or fails later, may leave the key and `.unfinished`

@@ -30,6 +30,10 @@ to yourself. Her folder has copies such as KMSLZTSN.jpg, and a grades.csv to fil
 - **What's in a picture isn't changed.** The search reads the bytes as they're stored, so it doesn't
   see a label that's photographed, is in compressed notes, or has an unusual mix of capitals outside
   ASCII. A camera's own notes, such as when the picture was taken, stay. Strip those first.
+- **Keep `--key` and `--out` out of reviewers' folders.** A deal refuses either one at any depth in a
+  folder that directly holds both a grades.csv and a file that's named like a copy. The top of an
+  earlier deal, such as round1, is allowed. The rule can't recognize a folder that can't be listed, or
+  that lacks one of the two, as when its sheet was moved or its reviewer was dealt nothing.
 - **Use labels of six characters or more.** Shorter ones turn up in photographs by chance.
 
 ## Unblind
@@ -71,9 +75,11 @@ Checked as it runs, with a proof that the check is always made:
 - The bytes of each copy are searched for labels again, and compared with the checksum that its sample
   had when it was first searched. A label or a difference stops the deal.
 - Once all the sets are written, and before the key is saved, the key's path mustn't lead into
-  `--out`. Someone who changes a link in the instant between the two could still get past that.
+  `--out`, and neither may be in a reviewer's folder. Someone who changes a link in the instant between
+  the two could still get past that. Recognizing a reviewer's folder is only tested.
 
-The limits in package.stet also refuse, as it runs, a write outside `--out` and `--key`.
+The limits in package.stet also refuse, as it runs, a write outside `--out` and `--key`. They allow
+reading anywhere, since a deal looks in every folder above those two.
 
 Only tested:
 - What joins the proved parts: that the options and the tree reach the plan, that each set lands in

@@ -88,9 +88,16 @@ fn check_places(tree: Path, out: Path, key_path: Path) {
   }
 
   for path in [out, key_path] {
+    saving.check_no_reviewer_gets(up_to_first_missing(path))
     if io.is_within(path, tree) { fail error.other("{path} can't be inside the labeled tree") }
     if io.stat_no_follow(path) is not none { fail io.error(path, :exists) }
   }
+}
+
+// For a/b/c, returns a/b if that's missing and a isn't.
+fn up_to_first_missing(path: Path) -> Path {
+  folder = saving.folder_of(path)
+  if io.stat(folder) is none { up_to_first_missing(folder) } else { path }
 }
 
 fn read_labels(path: Path) -> Labels {

@@ -1,4 +1,4 @@
-// Writes one reviewer's folder.
+// Writes one reviewer's folder, and recognizes one.
 import file_details
 import io
 import sha256
@@ -69,6 +69,21 @@ pub fn write_set(folder: io.Folder, set: ReviewSet, source: Source) {
   // This comes last because the sync lists the folder, which moves its access time.
   even_out(folder, "", folder_mode)
   folder.sync()
+}
+
+// Whether the folder directly holds a sheet and a file that's named like a copy. One that can't be
+// listed isn't known to.
+pub fn holds_set(path: Path) -> Bool {
+  {
+    if not has_file(path, sheet_name) { return false }
+    io.list_names(path).any(name => sets.is_code(name.cut('.').0) and has_file(path, name))
+  } catch _ {
+    false
+  }
+}
+
+fn has_file(folder: Path, name: Str) -> Bool {
+  io.stat_no_follow("{folder}/{name}") is some(found) and found.kind is not :folder
 }
 
 // Ctrl-C is only noticed at a wait, and copying small files has none.

@@ -4,6 +4,7 @@ import error
 import file_details
 import io
 import sockets
+import system
 import tasks
 import ./folders { Source }
 import ./key
@@ -19,6 +20,31 @@ pub fn check_key_is_outside(out: Path, key_path: Path) {
   if io.is_within(key_path, out) {
     fail error.other("--key can't be inside --out, where a reviewer might get it")
   }
+}
+
+// Fails if the path is at any depth in a reviewer's folder, once links are followed. It also fails
+// if the path's own folder is missing, since another deal might be about to make it.
+pub fn check_no_reviewer_gets(path: Path) {
+  var place = system.any_path(io.real_path(folder_of(path)))
+  loop {
+    // A folder that another deal is still writing has no sheet yet.
+    is_staged = folder_of(place).display().ends_with("/{stage_name}")
+    if is_staged or folders.holds_set(place) {
+      fail error.other("--out and --key can't be inside {place}, which is a reviewer's folder")
+    }
+
+    if place.display() == "/" { return }
+    place = folder_of(place)
+  }
+}
+
+// For a/b/c, returns a/b, and for a lone name, the working folder. With `Path.parent`, check could
+// no longer trace what's written to --out and --key.
+pub fn folder_of(path: Path) -> Path {
+  var text = path.display()
+  while text.size > 1 and text.ends_with("/") { _ = text.pop() }
+  slash = text.find_last('/') else return "."
+  system.any_path(text[..max(slash, 1)])
 }
 
 // Creates `out` with a folder for each name, and the key. If it fails or gets a signal before the
@@ -38,6 +64,15 @@ pub fn save_deal(out: Path, key_path: Path, names: [Text], planned: [ReviewSet],
   claim before io.save_new_private(saved, _, _) {
     io.is_within(saved, out) returned false
       and after folders.write_set(_, _, _) returned _ { io.is_within(saved, out) returned false }
+  }
+
+  // So is whether the key or the deal is in any other reviewer's folder.
+  claim before io.save_new_private(saved, _, _) {
+    check_no_reviewer_gets(saved) returned _
+      and check_no_reviewer_gets(out) returned _
+      and after folders.write_set(_, _, _) returned _ {
+        check_no_reviewer_gets(saved) returned _ and check_no_reviewer_gets(out) returned _
+      }
   }
 
   // The only tree that's ever removed is the stage, in a folder that was empty when it was opened.
@@ -95,6 +130,8 @@ fn save_key(top: io.Folder, out: Path, key_path: Path, rows: [key.Row]) {
 
   // A link on the way to the key may lead into a folder that didn't exist until now.
   check_key_is_outside(out, key_path)
+  check_no_reviewer_gets(out)
+  check_no_reviewer_gets(key_path)
   io.save_new_private(key_path, key.encode(rows))
 }
 

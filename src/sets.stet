@@ -206,6 +206,10 @@ fn draw_codes(count: Size, edit used: Set<Text>) -> List<Text> {
   codes.sorted()
 }
 
+pub fn is_code(text: Str) -> Bool {
+  text.size == code_size and text.bytes.all(letter => code_letters.has(letter))
+}
+
 fn random_code() -> Text {
   var code = ""
   for _ in 0..code_size { code.push(code_letters[Random.below(code_letters.size)]) }
