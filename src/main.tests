@@ -241,6 +241,21 @@ test "padded copies are all one size, and no two are alike" with scenarios {
   })
 }
 
+fn dealt_copies(folder: Str) -> List<List<u8>> {
+  files_below(folder)
+    .filter(path => not path.ends_with("/grades.csv"))
+    .map(path => { read_file_bytes(path) else panic("it was just listed") })
+}
+
+test "without being asked, a deal gives a repeat's size to every copy" with scenarios {
+  with_tool(() => {
+    write_tablets(".png")
+    deal = tablets_deal("round1", "key.csv", "ann").replace("--repeats 0", "--repeats 1")
+    expect run_command(deal).exit_code == 0
+    expect Set.of(dealt_copies("round1/").map(bytes => bytes.size)).size == 1
+  })
+}
+
 test "only pictures are padded" with scenarios {
   with_tool(() => {
     write_file("in/b/3.csv", "1,2")
