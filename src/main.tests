@@ -256,6 +256,53 @@ test "without being asked, a deal gives a repeat's size to every copy" with scen
   })
 }
 
+table Shoot | one: Str | other: Str | can_pad: Bool {
+  jpeg      | ".jpg"   | ".JPEG"    | true
+  png       | ".png"   | ".png"     | true
+  tiff      | ".tiff"  | ".tif"     | true
+  mixed     | ".jpg"   | ".png"     | false
+  text      | ".txt"   | ".txt"     | false
+  bare      | ""       | ""         | false
+}
+
+test "copies are one size and all differ, unless they're exact by request or with a warning"
+    with scenarios {
+  with_tool(() => {
+    (shoot, option, repeats) = (each(Shoot.all), each("", "--pad", "--exact"), each(0..=2))
+    write_file("study/a/1{shoot.one}", "one")
+    write_file("study/b/1{shoot.other}", "second")
+    deal = "deal study --out out --key key.csv --labels labels --reviewers ann,bob --reviews 2 "
+      + "--repeats {repeats} {option}"
+    if option == "--pad" and not shoot.can_pad {
+      expect_refusal(deal, 1, "--pad needs")
+      return
+    }
+
+    run = run_command(deal)
+    expect run.exit_code == 0
+    expect run.stderr.contains("sizes") == (option == "" and not shoot.can_pad)
+
+    // A folder lists its copies in the order of the key's rows.
+    copies = dealt_copies("out/")
+    is_padded = shoot.can_pad and option != "--exact"
+    for at, row in saved_key() {
+      sample = read_file_bytes("study/{row.sample}") else panic("a sample is missing")
+      expect copies[at].starts_with(sample) and (copies[at].size > sample.size) == is_padded
+    }
+
+    if is_padded {
+      expect Set.of(copies.map(bytes => bytes.size)).size == 1
+      expect Set.of(copies).size == 2 * (2 + repeats)
+    }
+  })
+}
+
+test "copies can't be both padded and exact" with scenarios {
+  with_tool(() => {
+    expect_refusal("{usual_deal} --pad --exact", 2, "--pad and --exact")
+  })
+}
+
 test "only pictures are padded" with scenarios {
   with_tool(() => {
     write_file("in/b/3.csv", "1,2")
