@@ -1,11 +1,6 @@
 # Notes
 
 ## Open questions
-- **May a copy's bytes differ from its sample's?** The spec says "copies", so by default they don't.
-  But then a reviewer who compares sizes or checksums can pair a repeat with its first showing.
-  `--pad` prevents that by adding filler after each picture. Should it be the default? Either way, the
-  pixels of a repeat are the same, and whatever a camera wrote inside a picture, such as the time it
-  was taken, stays there.
 - **Is it enough that `--pad` hides sizes only from a plain listing?** A compressed zip of a padded
   folder lists sizes that pair the repeats again, and so does counting the filler's zeros. Random
   filler would still pair them, unless the pictures don't compress at all. Only encoding each copy
@@ -25,6 +20,8 @@
    reach.
 7. The originals, an earlier deal and an earlier key are never changed.
 8. No key or new deal is ever left in a reviewer's folder, whichever deal made that folder.
+9. Unless the deal was given `--exact` or warned of sizes, no copy's size or checksum pairs it with its
+   repeat.
 
 ## Other rules
 - Every regular file in the tree is a sample, even an empty one or one with the same bytes as another.
@@ -41,6 +38,8 @@
   lower case, and .jpeg and .tiff become .jpg and .tif.
 - Balance is over every folder at every depth. A formula's total over several folders, or one that
   only the files' names give, is left to fair chance.
+- Samples are padded just if the copies keep the extension .jpg, .png or .tif. Otherwise the warning
+  about sizes is given even if there are no repeats.
 - A code is eight consonants, and no two copies in a deal share one, even for different reviewers.
 - Each reviewer gets two repeats unless `--repeats` says otherwise. They're of different samples,
   chosen at random, and don't count toward `--reviews` or the balance. A deal is refused if a reviewer

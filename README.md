@@ -15,7 +15,7 @@ tablets/active/1.jpg, tablets/placebo/1.jpg and so on:
 
     printf 'placebo\nFormula-A\n' > labels.txt
     blind deal tablets --out round1 --key key.csv --labels labels.txt \
-      --reviewers ann,bob,cy --reviews 2 --repeats 1 --pad
+      --reviewers ann,bob,cy --reviews 2 --repeats 1
 
 That gives each sample to two of the three reviewers, and each reviewer one repeat. It lists every
 file that it held back for containing a label, or skipped. Hand round1/ann to Ann, and keep key.csv
@@ -23,10 +23,13 @@ to yourself. Her folder has copies such as KMSLZTSN.jpg, and a grades.csv to fil
 
 - **Keep each formula in one folder,** as in placebo/batch1 and not batch1/placebo. Every folder is
   shared evenly, but a reviewer's total from several folders of the same name is left to chance.
-- **Use `--pad` unless the copies have to be byte for byte.** Without it, a reviewer who sorts by size
-  can spot the repeats. It adds filler after each JPEG, PNG or TIFF, so that all the copies are as
-  large as the largest and no two have the same checksum. Compression shows the sizes again, so pack
-  a reviewer's folder with `zip -r -0` or with tar.
+- **Pictures are padded,** if they're all JPEG, all PNG or all TIFF. Filler after each one makes the
+  copies one size, with different checksums. Other samples are copied byte for byte, with a warning
+  that their sizes can give repeats away. `--pad` refuses those instead, and `--exact` copies any
+  samples byte for byte, with no warning. Compression shows the sizes again, so pack a reviewer's
+  folder with `zip -r -0` or with tar.
+- **Every padded copy is larger than the largest sample.** So one huge picture among many small ones
+  makes a huge deal. Deal it separately.
 - **What's in a picture isn't changed.** The search reads the bytes as they're stored, so it doesn't
   see a label that's photographed, is in compressed notes, or has an unusual mix of capitals outside
   ASCII. A camera's own notes, such as when the picture was taken, stay. Strip those first.

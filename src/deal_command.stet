@@ -19,12 +19,14 @@ pub data Options {
   reviewers: Text,    // the reviewers' names, with commas between them
   reviews: Reviews,   // how many different reviewers get each sample
   repeats: Size = 2,  // how many samples each reviewer gets a second time
-  pad: Bool,          // add filler after each picture, so that sizes are equal and checksums differ
+  pad: Bool,          // refuse samples that can't be padded to one size, as pictures are by default
+  exact: Bool,        // make byte-for-byte copies, though their sizes can give the repeats away
 }
   where are_folder_names(names_in(reviewers)),
     "a reviewer's name can't be blank, start with a dot, or have a slash or a control character",
     are_different(names_in(reviewers)), "--reviewers names someone twice",
-    reviews <= names_in(reviewers).size, "--reviews is more than the number of reviewers"
+    reviews <= names_in(reviewers).size, "--reviews is more than the number of reviewers",
+    not (pad and exact), "--pad and --exact can't both be given"
 
 pub Options is cli.Cli {
   out as "--out FOLDER"
@@ -62,11 +64,7 @@ pub fn run(tree_path: Path, options: Options) {
   }
 
   extension = choose_extension(paths, listed)
-  if options.pad and not padding.suits(extension) {
-    fail error.other("--pad needs the samples to be all JPEG, all PNG or all TIFF")
-  }
-
-  padded_size = if options.pad { padding.common_size(survey.samples) } else { none }
+  padded_size = choose_padded_size(survey, extension, options)
   source = Source { tree, samples: survey.samples, labels: listed, extension, padded_size }
   saving.save_deal(out, key_path, names, planned, source)
 
@@ -119,4 +117,16 @@ fn choose_extension(paths: [Text], listed: Labels) -> Text {
     Log.line("blind: the samples' extensions would give them away, so the copies have none")
     return ""
   }
+}
+
+// Returns none if the copies are to be byte for byte.
+fn choose_padded_size(survey: Survey, extension: Str, options: Options) -> Int? {
+  if options.exact { return none }
+  if padding.suits(extension) { return padding.common_size(survey.samples) }
+  if options.pad {
+    fail error.other("--pad needs the samples to be all JPEG, all PNG or all TIFF")
+  }
+
+  Log.line("blind: these samples can't be padded, so the copies' sizes can give repeats away")
+  none
 }

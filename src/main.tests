@@ -32,13 +32,24 @@ fn saved_key() -> List<key.Row> {
   key.decode(read_file("key.csv") else panic("there's no key")) catch e { panic("{e}") }
 }
 
+// Each of the clean samples has the first size, and each of their copies the second.
+const picture_size = 18
+const padded_size = 34
+
+// Returns the picture in a copy of a clean sample, and expects all of its filler to be there.
+fn picture_at(path: Str) -> Text {
+  bytes = read_file_bytes(path) else panic("there's no {path}")
+  expect bytes.size == padded_size
+  bytes[..picture_size].utf8_lossy()
+}
+
 // Expects a folder with just the copies that the key gives this reviewer, and a sheet of them.
 fn expect_whole_set(reviewer: Str) {
   rows = saved_key().filter(row => row.reviewer == reviewer)
   folder = "out/{reviewer}/"
   expect files_below(folder) == rows.map(row => "{folder}{row.code}.jpg") + ["{folder}grades.csv"]
   for row in rows {
-    expect read_file("{folder}{row.code}.jpg") == "picture in/{row.sample}"
+    expect picture_at("{folder}{row.code}.jpg") == "picture in/{row.sample}"
   }
 
   sheet = "code,grade\n" + rows.map(row => "{row.code},\n").join("")
@@ -127,7 +138,7 @@ test "the folders of any study are balanced, have their repeats and match the ke
     names = List.filled_by(reviewers, number => "r{number}")
     reviews = min(wanted, reviewers)
     command = "deal study --out out --key key.csv --labels labels --reviewers {names.join(",")} "
-      + "--reviews {reviews} --repeats {repeats}"
+      + "--reviews {reviews} --repeats {repeats} --exact"
     if paths.size * reviews / reviewers < repeats {
       expect_refusal(command, 1, "--repeats is too high")
       return
@@ -190,7 +201,7 @@ test "a file with a label in Windows-1252 is held back" with scenarios {
     write_file("labels.txt", "Formula–A\nŒstradiol\n")
     write_file("tablets/active/2.jpg", "\u{8c}stradiol")  // Its bytes begin C2 8C.
     write_file("tablets/active/3.jpg", concat(["Formula", [0x96], "A"]))
-    expect run_command(tablets_deal("round1", "key.csv")) == CommandResult {
+    expect run_command(tablets_deal("round1", "key.csv") + " --exact") == CommandResult {
       stdout: """
         held back active/2.jpg: it has "Œstradiol" at byte 1
         held back active/3.jpg: it has "Formula–A" at byte 0
@@ -601,8 +612,8 @@ test "if a sample is swapped during the deal, its copies all match the key" with
     if operation == operations { expect change is none }
     if run.exit_code == 0 {
       for row in saved_key() {
-        bytes = read_file_bytes("out/{row.reviewer}/{row.code}.jpg") else panic("a copy is missing")
-        expect codec.hex(sha256.sha256(bytes)) == row.sha256
+        picture = picture_at("out/{row.reviewer}/{row.code}.jpg")
+        expect codec.hex(sha256.sha256(picture)) == row.sha256
       }
     } else {
       expect run.stderr.contains("changed") and not has_folder("out")
@@ -641,7 +652,7 @@ test "a link that's turned toward an earlier deal can't get that deal changed" w
     expect files_below("earlier/") == ["earlier/out/ann/BBBBBBBB.jpg"]
     if run.exit_code == 0 {
       for row in saved_key() {
-        expect read_file("now/out/{row.reviewer}/{row.code}.jpg") == "picture in/{row.sample}"
+        expect picture_at("now/out/{row.reviewer}/{row.code}.jpg") == "picture in/{row.sample}"
       }
     } else {
       expect files_below("now/") == ["now/notes"] and read_file("key.csv") is none
@@ -666,7 +677,7 @@ test "of two deals at once that share a folder or a key, just one succeeds" with
     winner = if first.exit_code == 0 or rival == small_deal { "out" } else { "other" }
     expect has_folder("out") != has_folder("other")
     for row in saved_key() {
-      expect read_file("{winner}/{row.reviewer}/{row.code}.jpg") == "picture in/{row.sample}"
+      expect picture_at("{winner}/{row.reviewer}/{row.code}.jpg") == "picture in/{row.sample}"
     }
   })
 }
@@ -699,7 +710,7 @@ test "grades that were given by looking at the copies come back to their samples
       var sheet = "code,grade\n"
       for line in (read_file("out/{reviewer}/grades.csv") else "").lines()[1..] {
         code = line.trim_suffix(",")
-        sheet.add("{code},{reviewer} saw {read_file("out/{reviewer}/{code}.jpg") else "nothing"}\n")
+        sheet.add("{code},{reviewer} saw {picture_at("out/{reviewer}/{code}.jpg")}\n")
       }
 
       write_file("{reviewer}.csv", sheet)

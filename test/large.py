@@ -24,6 +24,7 @@ write("tablets/f0/labeled.jpg", bytes(30_000_000) + "FORMULA-0999".encode("utf-1
 write("./labels.txt", "".join(f"Formula-{n:04}\n" for n in range(1000)).encode())
 
 arguments = "deal tablets --out out --key key.csv --labels labels.txt --reviews 3 --repeats 50"
+arguments += " --exact"  # Padded to the size of the big file, the copies would take a terabyte.
 report = subprocess.check_output([PROGRAM, *arguments.split(), "--reviewers", ",".join(REVIEWERS)])
 assert b"10,001 samples dealt, 1 held back" in report, report
 

@@ -15,7 +15,7 @@ for kind in ["jpg", "png", "tif"]:
             file.write(contents)
 
     arguments = f"deal {kind} --out out-{kind} --key key-{kind}.csv --labels labels.txt"
-    arguments += " --reviewers ann,bob --reviews 2 --repeats 4 --pad"
+    arguments += " --reviewers ann,bob --reviews 2 --repeats 4"
     subprocess.check_output([os.environ["PROGRAM"], *arguments.split()])
     with open(f"key-{kind}.csv") as file:
         key = list(csv.DictReader(file))

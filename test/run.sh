@@ -11,7 +11,7 @@ echo "photo of PLACEBO" > tablets/placebo/4.jpg
 echo placebo > labels.txt
 
 "$PROGRAM" deal tablets --out round1 --key key.csv --labels labels.txt \
-  --reviewers ann,bob,cy --reviews 2 --repeats 1 > report
+  --reviewers ann,bob,cy --reviews 2 --repeats 1 --exact > report
 grep -qx '6 samples dealt, 1 held back, 0 skipped' report
 test "$(ls round1/*/*.jpg | wc -l)" = 15
 
