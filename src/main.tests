@@ -308,6 +308,17 @@ test "copies are one size and all differ, unless they're exact by request or wit
   })
 }
 
+test "filler doesn't finish a label that a sample ends with the start of" with scenarios {
+  with_tool(() => {
+    write_tablets(".jpg")
+    write_file("labels.txt", "Lot7\n")
+    write_file("tablets/active/1.jpg", "L\0o\0t\07")
+    write_file("tablets/placebo/1.jpg", "a longer picture")
+    expect run_command(tablets_deal("round1", "key.csv")).exit_code == 0
+    for bytes in dealt_copies("round1/") { expect not bytes.contains("L\0o\0t\07\0") }
+  })
+}
+
 test "copies can't be both padded and exact" with scenarios {
   with_tool(() => {
     expect_refusal("{usual_deal} --pad --exact", 2, "--pad and --exact")
