@@ -38,6 +38,35 @@ test "a sample that's saved again with the same bytes is copied" {
   expect io.read_text("ann/B.jpg") == "picture 1"
 }
 
+// So few letters make labels that filler would often have, or finish.
+type Letter = Int where 0 <= it <= 2
+type Word = List<Letter> where 1 <= it.size <= 3
+type Words = List<Word> where 1 <= it.size <= 4
+
+const letters: List<Text> = ["a", "é", "一"]
+
+test "a padded copy has no label, whatever is listed and however its sample ends" (
+  words: Words,
+  ending: Word,
+  cut: Letter,
+) {
+  spelled = (words + [ending]).map(word => word.map(letter => letters[letter]).join(""))
+  labels = Labels.parse(spelled[..words.size].join("\n"))
+  var units = List<u16>()
+  units.extend_utf16(spelled[words.size])
+  for stored in [copy spelled[words.size].bytes, units.flat_map(unit => copy unit.le_bytes()[..])] {
+    contents = stored.first_items(max(stored.size - cut, 0))
+    if labels.find(contents) is not none { continue }
+    Fs.write_file("tree/1.jpg", contents)
+    samples = [Sample { path: "1.jpg", size: contents.size, digest: sha256.sha256(contents) }]
+    write_one_copy(Source { ..source_of(""), samples, labels, padded_size: 2000 })
+    written = io.read("ann/B.jpg")
+    expect written.starts_with(contents) and written.size == 2000
+    expect labels.find(written) is none
+    io.remove_tree("ann")
+  }
+}
+
 test "copies are filled in the order of their codes, whatever their samples' order" {
   for name in ["0", "1", "2"] { Fs.write_file("tree/{name}", name) }
   samples = ["0", "1", "2"].map(path => Sample { path, size: 1, digest: sha256.sha256(path) })
