@@ -11,7 +11,7 @@
 
 ## Rules that must always hold
 1. Each sample goes to exactly the requested number of different reviewers.
-2. A file that contains a listed label reaches no reviewer.
+2. A file that contains a listed label reaches no reviewer, and no copy has one in its filler.
 3. No copy links back to an original or to its own repeat: not as a link on the disk, and not by its
    name, times, mode or place in any order.
 4. The sets are balanced: no reviewer has two samples more than another, of any folder or in all.
@@ -40,6 +40,8 @@
   only the files' names give, is left to fair chance.
 - Samples are padded just if the copies keep the extension .jpg, .png or .tif. Otherwise the warning
   about sizes is given even if there are no repeats.
+- Filler that would spell or finish a label is drawn again. If the list leaves no filler that will do,
+  the deal fails and suggests `--exact`.
 - A code is eight consonants, and no two copies in a deal share one, even for different reviewers.
 - Each reviewer gets two repeats unless `--repeats` says otherwise. They're of different samples,
   chosen at random, and don't count toward `--reviews` or the balance. A deal is refused if a reviewer

@@ -75,8 +75,9 @@ Proved of the grades:
   refuses just a code that's unknown, is in the key twice, or has two grades.
 
 Checked as it runs, with a proof that the check is always made:
-- The bytes of each copy are searched for labels again, and compared with the checksum that its sample
-  had when it was first searched. A label or a difference stops the deal.
+- The bytes of each copy, with its filler, are searched for labels again, and those before the filler
+  are compared with the checksum that its sample had when it was first searched. A label or a
+  difference stops the deal.
 - Once all the sets are written, and before the key is saved, the key's path mustn't lead into
   `--out`, and neither may be in a reviewer's folder. Someone who changes a link in the instant between
   the two could still get past that. Recognizing a reviewer's folder is only tested.

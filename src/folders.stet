@@ -1,4 +1,5 @@
 // Writes one reviewer's folder, and recognizes one.
+import error
 import file_details
 import io
 import sha256
@@ -34,15 +35,15 @@ pub data Source {
 // The passes are separate so that the gaps between those times don't show how long each sample took
 // to read, which would be less for a repeat.
 pub fn write_set(folder: io.Folder, set: ReviewSet, source: Source) {
-  // The very bytes that are written have been searched, whatever happened since the survey.
-  claim before write_copy(_, _, contents, _) { Labels.find(source.labels, contents) returned none }
+  // The very bytes that are written have been searched, with their filler, whatever happened since
+  // the survey.
+  claim before write_copy(_, _, contents) { Labels.find(source.labels, contents) returned none }
   claim never uses Fs.write except [write_copy, write_sheet]
 
   // Each copy gets the bytes that the survey recorded for its code's sample, and none is left out.
-  claim before write_copy(_, name, contents, _) {
+  claim before write_copy(_, name, contents) {
     any shown in set {
-      name == shown.code + source.extension
-        and source.samples.get(shown.sample)?.digest == sha256.sha256(contents)
+      name == shown.code + source.extension and source.is_copy_of(shown.sample, contents)
     }
   }
 
@@ -57,7 +58,7 @@ pub fn write_set(folder: io.Folder, set: ReviewSet, source: Source) {
 
   for at, name in names {
     stop_if_canceled(folder)
-    write_copy(folder, name, source.read(set[at].sample), source.padded_size)
+    write_copy(folder, name, source.copy_of(set[at].sample))
   }
 
   for name in names { even_out(folder, name, copy_mode) }
@@ -98,25 +99,41 @@ fn even_out(folder: io.Folder, name: Str, mode: Int) {
   file_details.set_metadata(folder, name, mode: mode, modified: time, accessed: time)
 }
 
+// The bytes are the sample's, and then just enough filler to reach any padded size.
+spec fn Source.is_copy_of(self, number: Int, contents: [u8]) -> Bool {
+  @samples.get(number) is some(sample)
+    and sample.size <= contents.size
+    and contents.size == (@padded_size else sample.size)
+    and sample.digest == sha256.sha256(contents[..sample.size])
+}
+
 // Reads a sample again, and fails unless it's still what the survey searched and the key records.
-fn Source.read(self, number: Int) -> List<u8> {
-  claim if succeeds { @samples.get(number)?.digest == sha256.sha256(result) }
+fn Source.copy_of(self, number: Int) -> List<u8> {
+  claim if succeeds { @is_copy_of(number, result) }
 
   sample = @samples[number]
-  contents = @tree.read(sample.path)
-  if sha256.sha256(contents) != sample.digest or @labels.find(contents) is not none {
+  var contents = @tree.read(sample.path)
+  if contents.size != sample.size or sha256.sha256(contents) != sample.digest {
     fail @tree.error(sample.path, :changed)
   }
 
+  if @padded_size is some(size) {
+    contents = padding.pad(contents, size, @labels)
+      else fail error.other("{sample.path} can't be padded without making a label. Try --exact")
+  }
+
+  if @labels.find(contents) is not none { fail @tree.error(sample.path, :changed) }
   contents
 }
 
 // The bytes pass through this program on purpose. If the system were asked to copy the file, it
 // might share the original's blocks, and a reviewer could see that.
-fn write_copy(folder: io.Folder, name: Str, contents: [u8], padded_size: Int?) {
+fn write_copy(folder: io.Folder, name: Str, contents: [u8]) {
+  // Nothing is added to what was searched.
+  claim before io.File.add(_, added) { added == contents and io.File.add never called }
+
   file = folder.open_to_write(name, create: false, durable: false)
   file.add(contents)
-  if padded_size is some(size) { file.add(padding.filler(size - contents.size)) }
   file.close()
 }
 

@@ -67,6 +67,16 @@ test "a padded copy has no label, whatever is listed and however its sample ends
   }
 }
 
+test "a sample isn't copied if any filler would finish a label" {
+  Fs.write_file("tree/1.jpg", "N")
+
+  // In UTF-16, these are N and then each of the 256 bytes.
+  listed = List.filled_by(256, low => "{Char.of(u32(0x4e00 + low)) else panic("it's a letter")}")
+  source = Source { ..source_of("N"), labels: Labels.parse(listed.join("\n")), padded_size: 100 }
+  expect write_one_copy(source) fails error.Error { .. }
+  expect io.read("ann/B.jpg").is_empty()
+}
+
 test "copies are filled in the order of their codes, whatever their samples' order" {
   for name in ["0", "1", "2"] { Fs.write_file("tree/{name}", name) }
   samples = ["0", "1", "2"].map(path => Sample { path, size: 1, digest: sha256.sha256(path) })

@@ -5,7 +5,7 @@ import extra/multi_search
 // One run of bytes that a label may be stored as.
 data Spelling { label: Text, bytes: List<u8> }
 
-pub type Labels { spellings: List<Spelling>, searcher: multi_search.Searcher }
+pub type Labels { spellings: List<Spelling>, longest: Int, searcher: multi_search.Searcher }
 
 // A label, and the offset in a file at which it starts.
 pub data Finding { label: Text, offset: Int }
@@ -37,13 +37,20 @@ fn Labels.of(listed: [Text]) -> Labels {
 
   needles = spellings.map(spelling => spelling.bytes[..])
   searcher = multi_search.compile(needles, :first, ignore_case: true) else fail BadList.too_large
-  Labels { spellings, searcher }
+  longest = needles.map(needle => needle.size).max() else 0
+  Labels { spellings, longest, searcher }
 }
 
 // Returns the first label in the bytes, if there is one.
 pub fn Labels.find(self, contents: [u8]) -> Finding? {
   found = try @searcher.find(contents, 0)
   Finding { label: @spellings[found.index].label, offset: found.start }
+}
+
+// Returns where the first label starts and ends, for bytes in which none ends by `checked`.
+pub fn Labels.find_after(self, contents: [u8], checked: Int) -> (Int, Int)? {
+  found = try @searcher.find(contents, max(checked - @longest, 0))
+  (found.start, found.end)
 }
 
 // Exif, XMP and PNG's text between them use all of these encodings.
