@@ -1,10 +1,10 @@
 # Notes
 
 ## Open questions
-- **Is it enough that `--pad` hides sizes only from a plain listing?** A compressed zip of a padded
-  folder lists sizes that pair the repeats again, and so does counting the filler's zeros. Random
-  filler would still pair them, unless the pictures don't compress at all. Only encoding each copy
-  afresh would hide it, and that changes the pictures.
+- **Is it enough that a zip blurs how well a picture compresses, without hiding it?** If one formula's
+  pictures compress by a tenth and another's not at all, the first has the smaller zipped copy in up
+  to four pairs of five, whichever samples are larger. Hiding that would take compressing each sample
+  to measure it, or more filler than the ticket allows.
 - **Should a reviewer's folder be recognized when it has no copy or no sheet?** It isn't, since the
   ticket counts only a folder that has both. So a key can still go to a reviewer who was dealt nothing,
   or whose grades.csv has been moved. Closing that would take a mark in each folder.
@@ -40,6 +40,8 @@
   only the files' names give, is left to fair chance.
 - Samples are padded just if the copies keep the extension .jpg, .png or .tif. Otherwise the warning
   about sizes is given even if there are no repeats.
+- A padded copy is larger than the largest sample by a quarter plus 4,096 bytes. Its filler is random
+  bytes and then zeros, and the number of zeros is drawn afresh for each copy, whatever its sample.
 - Filler that would spell or finish a label is drawn again. If the list leaves no filler that will do,
   the deal fails and suggests `--exact`.
 - A code is eight consonants, and no two copies in a deal share one, even for different reviewers.

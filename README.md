@@ -26,10 +26,16 @@ to yourself. Her folder has copies such as KMSLZTSN.jpg, and a grades.csv to fil
 - **Pictures are padded,** if they're all JPEG, all PNG or all TIFF. Filler after each one makes the
   copies one size, with different checksums. Other samples are copied byte for byte, with a warning
   that their sizes can give repeats away. `--pad` refuses those instead, and `--exact` copies any
-  samples byte for byte, with no warning. Compression shows the sizes again, so pack a reviewer's
-  folder with `zip -r -0` or with tar.
-- **Every padded copy is larger than the largest sample.** So one huge picture among many small ones
-  makes a huge deal. Deal it separately.
+  samples byte for byte, with no warning.
+- **Every padded copy is a quarter larger than the largest sample,** plus 4,096 bytes. So one huge
+  picture among many small ones makes a huge deal. Deal it separately.
+- **A padded folder can be zipped,** if its pictures compress by a tenth at most. How far each copy
+  compresses is random, so the zip's listing pairs repeats little more often than chance, and a larger
+  sample doesn't mean a larger zipped copy. A picture that compresses by more bytes does still tend to
+  have a smaller one. Pictures that compress well, such as uncompressed TIFF, show through the padding,
+  so pack those with `zip -r -0` or with tar.
+- **Padding doesn't stop a reviewer who compares contents.** A repeat begins with the same bytes as its
+  first showing, and has the same pixels.
 - **What's in a picture isn't changed.** The search reads the bytes as they're stored, so it doesn't
   see a label that's photographed, is in compressed notes, or has an unusual mix of capitals outside
   ASCII. A camera's own notes, such as when the picture was taken, stay. Strip those first.

@@ -5,7 +5,7 @@ import io
 import unicode
 import ./folders { Source }
 import ./labels { Labels }
-import ./padding
+import ./padding { Padding }
 import ./samples { Survey }
 import ./saving
 import ./sets { TooFewToRepeat }
@@ -64,8 +64,8 @@ pub fn run(tree_path: Path, options: Options) {
   }
 
   extension = choose_extension(paths, listed)
-  padded_size = choose_padded_size(survey, extension, options)
-  source = Source { tree, samples: survey.samples, labels: listed, extension, padded_size }
+  chosen = choose_padding(survey, extension, options)
+  source = Source { tree, samples: survey.samples, labels: listed, extension, padding: chosen }
   saving.save_deal(out, key_path, names, planned, source)
 
   Console.print(
@@ -120,9 +120,9 @@ fn choose_extension(paths: [Text], listed: Labels) -> Text {
 }
 
 // Returns none if the copies are to be byte for byte.
-fn choose_padded_size(survey: Survey, extension: Str, options: Options) -> Int? {
+fn choose_padding(survey: Survey, extension: Str, options: Options) -> Padding? {
   if options.exact { return none }
-  if padding.suits(extension) { return padding.common_size(survey.samples) }
+  if padding.suits(extension) { return padding.for_samples(survey.samples) }
   if options.pad {
     fail error.other("--pad needs the samples to be all JPEG, all PNG or all TIFF")
   }

@@ -6,7 +6,7 @@ import sha256
 import system
 import tasks
 import ./labels { Labels }
-import ./padding
+import ./padding { Padding }
 import ./samples { Sample }
 import ./sets { ReviewSet }
 
@@ -25,7 +25,7 @@ pub data Source {
   samples: List<Sample>,
   labels: Labels,
   extension: Text,
-  padded_size: Int?,  // the size that every copy is brought up to, if they're padded
+  padding: Padding?,  // none if the copies are byte for byte
 }
 
 // Fills an empty folder with the set's copies and a sheet for their grades, and makes it durable.
@@ -103,7 +103,7 @@ fn even_out(folder: io.Folder, name: Str, mode: Int) {
 spec fn Source.is_copy_of(self, number: Int, contents: [u8]) -> Bool {
   @samples.get(number) is some(sample)
     and sample.size <= contents.size
-    and contents.size == (@padded_size else sample.size)
+    and contents.size == (@padding?.size else sample.size)
     and sample.digest == sha256.sha256(contents[..sample.size])
 }
 
@@ -117,8 +117,8 @@ fn Source.copy_of(self, number: Int) -> List<u8> {
     fail @tree.error(sample.path, :changed)
   }
 
-  if @padded_size is some(size) {
-    contents = padding.pad(contents, size, @labels)
+  if @padding is some(wanted) {
+    contents = wanted.pad(contents, @labels)
       else fail error.other("{sample.path} can't be padded without making a label. Try --exact")
   }
 

@@ -10,7 +10,7 @@ fn source_of(surveyed: Str) -> Source {
     samples: [Sample { path: "1.jpg", size: surveyed.size, digest: sha256.sha256(surveyed) }],
     labels: Labels.parse("placebo"),
     extension: ".jpg",
-    padded_size: none,
+    padding: none,
   }
 }
 
@@ -59,7 +59,13 @@ test "a padded copy has no label, whatever is listed and however its sample ends
     if labels.find(contents) is not none { continue }
     Fs.write_file("tree/1.jpg", contents)
     samples = [Sample { path: "1.jpg", size: contents.size, digest: sha256.sha256(contents) }]
-    write_one_copy(Source { ..source_of(""), samples, labels, padded_size: 2000 })
+    write_one_copy(Source {
+      ..source_of(""),
+      samples,
+      labels,
+      padding: Padding { size: 2000, max_zeros: 1900 },
+    })
+
     written = io.read("ann/B.jpg")
     expect written.starts_with(contents) and written.size == 2000
     expect labels.find(written) is none
@@ -72,7 +78,12 @@ test "a sample isn't copied if any filler would finish a label" {
 
   // In UTF-16, these are N and then each of the 256 bytes.
   listed = List.filled_by(256, low => "{Char.of(u32(0x4e00 + low)) else panic("it's a letter")}")
-  source = Source { ..source_of("N"), labels: Labels.parse(listed.join("\n")), padded_size: 100 }
+  source = Source {
+    ..source_of("N"),
+    labels: Labels.parse(listed.join("\n")),
+    padding: Padding { size: 100, max_zeros: 50 },
+  }
+
   expect write_one_copy(source) fails error.Error { .. }
   expect io.read("ann/B.jpg").is_empty()
 }

@@ -34,7 +34,7 @@ fn saved_key() -> List<key.Row> {
 
 // Each of the clean samples has the first size, and each of their copies the second.
 const picture_size = 18
-const padded_size = 34
+const padded_size = 4118
 
 // Returns the picture in a copy of a clean sample, and expects all of its filler to be there.
 fn picture_at(path: Str) -> Text {
@@ -244,7 +244,7 @@ test "padded copies are all one size, and no two are alike" with scenarios {
     var seen = Set<List<u8>>()
     for row in saved_key() {
       bytes = read_file_bytes("out/{row.reviewer}/{row.code}.jpg") else panic("a copy is missing")
-      expect bytes.size == 116 and bytes.starts_with("picture in/{row.sample}")
+      expect bytes.size == 4221 and bytes.starts_with("picture in/{row.sample}")
       seen.add(bytes)
     }
 

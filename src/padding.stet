@@ -1,8 +1,10 @@
-// Filler that goes after a picture, so that a repeat can't be found by its size or its checksum.
+// Filler that goes after a picture, so that a repeat can't be found by its size, its zipped size or
+// its checksum.
 import ./labels { Labels }
 import ./samples { Sample }
 
-const random_size = 16
+const min_random = 16     // This many bytes keep even the largest sample's copies different.
+const max_draw = 1 << 20  // the most that Random.bytes gives at once
 
 // If even one byte in 256 would do, this many tries all miss it less than once in 10^16 times.
 const max_tries = 10_000
@@ -10,21 +12,45 @@ const max_tries = 10_000
 // Whether programs that read this kind of file ignore what comes after its end.
 pub fn suits(extension: Str) -> Bool { extension is ".jpg" | ".png" | ".tif" }
 
-// Returns the size at which every sample has room for its filler, or none if there are no samples.
-pub fn common_size(samples: [Sample]) -> Int? {
-  largest = try samples.max_by(sample => sample.size)
-  largest.size + random_size
+// Every copy has `size` bytes: its picture, then random bytes, and then up to `max_zeros` zeros.
+//
+// Random bytes stand in for more picture, since neither compresses much. So it's the zeros that
+// decide how far a copy compresses, and their number is drawn without any sight of the picture.
+// That also blurs what little the picture itself compresses.
+pub data Padding { size: Int, max_zeros: Int }
+
+fn Padding.has_room_for(self, picture_size: Int) -> Bool {
+  0 <= @max_zeros and picture_size + min_random + @max_zeros <= @size
+}
+
+// Returns the padding that suits all of the samples, or none if there are no samples.
+pub fn for_samples(samples: [Sample]) -> Padding? {
+  claim (result is none) == samples.is_empty()
+  claim if result is some(padding) {
+    samples.all(sample => padding.has_room_for(sample.size))
+      and samples.any(sample => 4 * (padding.size - sample.size - 4096) <= sample.size)
+  }
+
+  largest = (try samples.max_by(sample => sample.size)).size
+  extra = largest / 4 + 4096
+  Padding { size: largest + extra, max_zeros: extra - min_random }
 }
 
 // Returns the picture with filler after it, or none if no filler was found that makes no label.
 // The zeros are really written, since a hole would show in the number of blocks that a file takes.
-pub fn pad(picture: [u8], size: Int, labels: Labels) -> List<u8>? {
-  require picture.size + random_size <= size
-  claim if result is some(bytes) { bytes.size == size and bytes.starts_with(picture) }
+pub fn Padding.pad(self, picture: [u8], labels: Labels) -> List<u8>? {
+  require @has_room_for(picture.size)
+  claim if result is some(bytes) { bytes.size == @size and bytes.starts_with(picture) }
 
-  var bytes = copy picture
-  bytes.grow_to(size - random_size, 0)
-  bytes.extend(Random.bytes(random_size))
+  zeros_start = @size - Random.below(@max_zeros + 1)
+  var bytes = List<u8>()
+  bytes.reserve(@size)
+  bytes.extend(picture)
+  while bytes.size < zeros_start {
+    bytes.extend(Random.bytes(min(zeros_start - bytes.size, max_draw)))
+  }
+
+  bytes.grow_to(@size, 0)
   if redraw_labels(edit bytes, picture.size, labels) { bytes } else { none }
 }
 

@@ -24,7 +24,7 @@ for kind in ["jpg", "png", "tif"]:
     for row in key:
         with open(f"out-{kind}/{row['reviewer']}/{row['code']}.{kind}", "rb") as file:
             contents = file.read()
-            assert contents.startswith(samples[row["sample"]]) and len(contents) == 1_000_016, row
+            assert contents.startswith(samples[row["sample"]]) and len(contents) == 1_254_096, row
             copies.add(contents)
 
             # A hole would show where the sample ends, and so how large it is.
