@@ -31,3 +31,25 @@ for kind in ["jpg", "png", "tif"]:
             assert os.lseek(file.fileno(), 0, os.SEEK_HOLE) == len(contents), row
 
     assert len(copies) == 16
+
+# Megabytes of random filler would have each of these labels many times.
+with open("short.txt", "w") as file:
+    file.write("Q\n7b\nlot\n")
+
+os.mkdir("short")
+for size in [0, 8_000_000]:
+    with open(f"short/{size}.jpg", "wb") as file:
+        file.write(b"x" * size)
+
+arguments = "deal short --out out-short --key key-short.csv --labels short.txt --reviewers ann"
+subprocess.check_output([os.environ["PROGRAM"], *arguments.split(), "--reviews", "1"])
+names = [name for name in os.listdir("out-short/ann") if name != "grades.csv"]
+assert len(names) == 4
+for name in names:
+    with open(f"out-short/ann/{name}", "rb") as file:
+        contents = file.read().lower()
+
+    assert len(contents) == 10_004_096
+    for label in ["q", "7b", "lot"]:
+        for encoding in ["utf-8", "utf-16-le", "utf-16-be"]:
+            assert label.encode(encoding) not in contents, (name, label, encoding)
