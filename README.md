@@ -74,6 +74,8 @@ Proved of what's done on the disk:
   copy, a sheet or the key writes to a file, and `unblind` changes nothing.
 - No reviewer's folder is moved into place until every copy in each reviewer's set has been written,
   and then the key saved.
+- The copies in a padded set are all one size. The size that's worked out for the samples exceeds the
+  largest by no more than a quarter plus 4,096 bytes.
 - The only tree that's ever removed is `.unfinished`, from the very folder that the deal opened.
 
 Proved of the grades:
@@ -96,13 +98,16 @@ Only tested:
   its own reviewer's folder, and that the saved key has all the rows.
 - That the search finds each spelling of a label that NOTES.md lists, and that a labeled file is held
   back and doesn't stop the deal.
-- That codes, orders, who gets which samples and the choice of repeats are random. The proofs are
-  about plans that are returned, and don't show that drawing them ends or that nothing panics.
-- Times, modes and the order of creation on a real disk, and padding.
+- That codes, orders and the choice of repeats are random, and that no reviewer is favored for any
+  sample. The proofs are about plans that are returned, and don't show that drawing them ends or that
+  nothing panics.
+- Times, modes and the order of creation on a real disk.
+- When a deal pads or warns, that padded copies all differ, what a zip's listing shows, and that a
+  short label doesn't stop the padding.
 - That `--out` and `--key` are new and outside the labeled tree, even through links, and that the
   originals and an earlier deal are left alone.
 - What's left by a signal, a kill, a power cut, a failing disk or two deals at once.
 - Reading the key and the sheets, comparing the repeats, and printing the results.
 
 Samples are read into memory one at a time. Dealing 2 GB of photographs to three reviewers each took
-about 30 seconds, and 100,000 small files about 16.
+about 20 seconds, or 11 with `--exact`, and 100,000 small files about 15.
