@@ -1,13 +1,12 @@
 # Notes
 
 ## Open questions
-- **Is it enough that a zip blurs how well a picture compresses, without hiding it?** If one formula's
-  pictures compress by a tenth and another's not at all, the first has the smaller zipped copy in up
-  to four pairs of five, whichever samples are larger. Hiding that would take compressing each sample
-  to measure it, or more filler than the ticket allows.
-- **Should a reviewer's folder be recognized when it has no copy or no sheet?** It isn't, since the
-  ticket counts only a folder that has both. So a key can still go to a reviewer who was dealt nothing,
-  or whose grades.csv has been moved. Closing that would take a mark in each folder.
+- **Should `--strip` look inside compressed pixel data and color profiles?** It doesn't, since the
+  ticket has them copied as they're stored. So text that a program left after the end of the compressed
+  pixels, but within their stated length, stays. So do a profile's own name, maker and date.
+- **Should a color space or an orientation stay if only a note gives it?** It doesn't, since XMP and the
+  rest of Exif go. Some cameras mark Adobe RGB only in Exif, with no profile, and a viewer that heeds
+  that mark will show the copy in duller colors. The same goes for an orientation that's only in XMP.
 
 ## Rules that must always hold
 1. Each sample goes to exactly the requested number of different reviewers.
@@ -22,11 +21,16 @@
 8. No key or new deal is ever left in a reviewer's folder, whichever deal made that folder.
 9. Unless the deal was given `--exact` or warned of sizes, no copy's size or checksum pairs it with its
    repeat.
+10. With `--strip`, no note reaches a reviewer: two pictures that differ only in their notes are
+    stripped to the same bytes.
+11. A stripped copy shows the same pixels as its sample, in the same colors and the same way up.
+12. No file, however damaged, makes the stripping crash, hang or fill the memory.
 
 ## Other rules
-- Every regular file in the tree is a sample, even an empty one or one with the same bytes as another.
-  Hidden files and folders, links, pipes and devices are skipped. A file that can't be read stops the
-  deal, and so does having no sample left.
+- Every regular file in the tree is a sample, even an empty one or one with the same bytes as another,
+  but with `--strip` it has to be one whole picture of the kind that its extension names. Hidden files
+  and folders, links, pipes and devices are skipped. A file that can't be read stops the deal, and so
+  does having no sample left.
 - Only a file's bytes are searched, since its name is expected to be labeled. A label matches inside a
   longer word, in UTF-8, UTF-16, Latin-1 or Windows-1252, and in any case. Outside ASCII, that means
   as it's listed, all lower, all upper, or with a capital on its first word or on each, with its
@@ -40,10 +44,30 @@
   only the files' names give, is left to fair chance.
 - Samples are padded just if the copies keep the extension .jpg, .png or .tif. Otherwise the warning
   about sizes is given even if there are no repeats.
-- A padded copy is larger than the largest sample by a quarter plus 4,096 bytes. Its filler is random
-  bytes and then zeros, and the number of zeros is drawn afresh for each copy, whatever its sample.
+- A padded copy is larger than the largest sample, once any notes are stripped, by a quarter plus 4,096
+  bytes. Its filler is random bytes and then zeros, and the number of zeros is drawn afresh for each
+  copy, whatever its sample.
 - Filler that would spell or finish a label is drawn again. If the list leaves no filler that will do,
   the deal fails and suggests `--exact`.
+- `--strip` knows .jpg, .jpeg, .png, .tif and .tiff, in any case. It can't be given with `--exact`.
+- A label in the original is reported first, then a file that can't be stripped, and then a label that
+  appears once it's stripped. The key's checksum is always the original's.
+- Without `--strip` or `--exact`, a deal warns once of how many dealt samples have notes. A file that
+  can't be stripped isn't counted. Nor is a bare orientation, the order of a picture's parts, or a zero
+  that puts a part of a TIFF at an even offset.
+- An orientation is written in one form, and left out if it's upright or isn't from 1 to 8. It comes
+  from the first Exif that has one, and damage in the rest of that Exif doesn't matter.
+- An extended sequential JPEG counts as baseline. A lossless, hierarchical or arithmetic one is held
+  back, as is one with stray bytes between its segments, or without a table or a piece of its profile.
+  After the first scan, even Exif, a profile, or a JFIF or Adobe header is a note. So are Adobe's flags.
+- A PNG's color information is its gAMA, cHRM, sRGB, iCCP, sBIT, cICP, mDCV and cLLI. Its background
+  color and the name that it gives its profile are notes. It's held back if a chunk that would stay is
+  repeated, is the wrong size or follows the pixels, or if any chunk interrupts the pixels.
+- A TIFF's thumbnail is a directory that's marked as reduced, or is in Exif's form, wherever it is. A
+  TIFF is held back if it's a camera's raw data, if a tag that would stay is repeated or has the wrong
+  type or too many values, or if something that would stay overlaps another part.
+- In a TIFF, what follows the last row of an uncompressed strip or tile is a note, unless its colors are
+  subsampled. So are the notes in JPEG-compressed strips, tiles and tables.
 - A code is eight consonants, and no two copies in a deal share one, even for different reviewers.
 - Each reviewer gets two repeats unless `--repeats` says otherwise. They're of different samples,
   chosen at random, and don't count toward `--reviews` or the balance. A deal is refused if a reviewer
@@ -58,6 +82,8 @@
   deal has made it is noticed after the copying, and the copies are then removed.
 - A folder directly in a `.unfinished` also counts as a reviewer's, since a deal may be about to hand
   it over. A copy's extension is all that follows the first dot, and a folder is never a sheet or a copy.
+- A folder with no copy or no sheet isn't recognized as a reviewer's. The owner has accepted that, and
+  that a zip blurs how well a picture compresses without hiding it.
 - `--out` and `--key` are checked against reviewers' folders before anything is printed, and again
   before the key is saved. If a path comes to lead into one only during the deal, the files that were
   held back or skipped have already been listed, and the copies are then removed.
