@@ -1,0 +1,67 @@
+// Builds pictures for the tests, without any of the code that strips them.
+import cursor { ByteOrder }
+
+pub fn in_order(number: Int, size: Int, order: ByteOrder) -> List<u8> {
+  lowest_first = List.filled_by(size, at => u8.wrap(number >> (8 * at)))
+  if order is :big { lowest_first.reversed() } else { lowest_first }
+}
+
+// An entry of a directory. One whose type is 5 has two numbers for each fraction.
+pub data Tag { id: Int, type_code: Int, numbers: List<Int> }
+
+pub fn shorts(id: Int, numbers: [Int]) -> Tag { Tag { id, type_code: 3, numbers } }
+pub fn longs(id: Int, numbers: [Int]) -> Tag { Tag { id, type_code: 4, numbers } }
+pub fn fractions(id: Int, numbers: [Int]) -> Tag { Tag { id, type_code: 5, numbers } }
+
+pub fn blob(id: Int, bytes: [u8]) -> Tag {
+  Tag { id, type_code: 7, numbers: bytes.map(b => Int(b)) }
+}
+
+pub fn ascii(id: Int, text: Str) -> Tag { Tag { ..blob(id, "{text}\0"), type_code: 2 } }
+
+// Returns a directory that's to go at this offset, with its long values after it.
+pub fn directory_at(offset: Int, entries: [Tag], order: ByteOrder, next: Int = 0) -> List<u8> {
+  var out = in_order(entries.size, 2, order), values = List<u8>()
+  for entry in entries {
+    size = match entry.type_code {
+      3 => 2
+      4 | 5 => 4
+      else => 1
+    }
+
+    count = if entry.type_code == 5 { entry.numbers.size / 2 } else { entry.numbers.size }
+    value = entry.numbers.flat_map(number => in_order(number, size, order))
+    out += in_order(entry.id, 2, order) + in_order(entry.type_code, 2, order)
+    out += in_order(count, 4, order)
+    if value.size <= 4 {
+      out += value + List.filled(4 - value.size, u8(0))
+    } else {
+      if values.size % 2 == 1 { values.push(0) }
+      out += in_order(offset + 6 + 12 * entries.size + values.size, 4, order)
+      values += value
+    }
+  }
+
+  out + in_order(next, 4, order) + values
+}
+
+// Returns a TIFF, or a block of Exif, that has `body` at offset 8 and then one directory.
+pub fn tagged(body: [u8], entries: [Tag], order: ByteOrder = :big, next: Int = 0) -> List<u8> {
+  offset = 8 + body.size + body.size % 2
+  concat([
+    if order is :big { "MM\0*" } else { "II*\0" },
+    in_order(offset, 4, order),
+    body,
+    List.filled(body.size % 2, u8(0)),
+    directory_at(offset, entries, order, next),
+  ])
+}
+
+pub fn camera_exif(orientation: Int, order: ByteOrder = :little) -> List<u8> {
+  entries = [ascii(271, "Scope 2"), shorts(274, [orientation]), ascii(306, "2027:01:04 10:00:00")]
+  tagged("", entries, order)
+}
+
+pub fn bare_exif(orientation: Int, order: ByteOrder = :big) -> List<u8> {
+  tagged("", [shorts(274, [orientation])], order)
+}
