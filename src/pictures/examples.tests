@@ -1,4 +1,5 @@
 // Builds pictures for the tests, without any of the code that strips them.
+import crc
 import cursor { ByteOrder }
 
 pub fn in_order(number: Int, size: Int, order: ByteOrder) -> List<u8> {
@@ -64,4 +65,17 @@ pub fn camera_exif(orientation: Int, order: ByteOrder = :little) -> List<u8> {
 
 pub fn bare_exif(orientation: Int, order: ByteOrder = :big) -> List<u8> {
   tagged("", [shorts(274, [orientation])], order)
+}
+
+pub fn chunk(name: Str, body: [u8]) -> List<u8> {
+  checked = concat([name, body])
+  concat([in_order(body.size, 4, :big), checked, crc.crc32(0, checked).be_bytes()])
+}
+
+pub fn png_header(color: u8 = 3, depth: u8 = 8) -> List<u8> {
+  chunk("IHDR", [0, 0, 0, 2, 0, 0, 0, 2, depth, color, 0, 0, 0])
+}
+
+pub fn png_of(chunks: [List<u8>]) -> List<u8> {
+  concat([[0x89], "PNG\r\n\u{1a}\n", chunks.flat_map(each_chunk => each_chunk)])
 }
