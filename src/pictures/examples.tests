@@ -79,3 +79,27 @@ pub fn png_header(color: u8 = 3, depth: u8 = 8) -> List<u8> {
 pub fn png_of(chunks: [List<u8>]) -> List<u8> {
   concat([[0x89], "PNG\r\n\u{1a}\n", chunks.flat_map(each_chunk => each_chunk)])
 }
+
+pub fn segment(marker: u8, body: [u8]) -> List<u8> {
+  concat([[0xff, marker], in_order(body.size + 2, 2, :big), body])
+}
+
+pub fn jpeg_of(segments: [List<u8>]) -> List<u8> {
+  concat([[0xff, 0xd8], segments.flat_map(part => part), [0xff, 0xd9]])
+}
+
+pub fn quantization() -> List<u8> { segment(0xdb, concat([[0], [u8(1); 64]])) }
+
+// `id` is 0 for the first DC table, and 0x10 for the first AC table.
+pub fn huffman(id: u8) -> List<u8> { segment(0xc4, concat([[id, 1], [u8(0); 15], [0]])) }
+
+pub fn gray_frame(marker: u8 = 0xc0) -> List<u8> { segment(marker, [8, 0, 8, 0, 8, 1, 1, 0x11, 0]) }
+
+pub fn scan(pixels: [u8], first: u8 = 0, last: u8 = 63) -> List<u8> {
+  segment(0xda, [1, 1, 0, first, last, 0]) + pixels
+}
+
+// Returns a baseline JPEG with these segments first.
+pub fn baseline(headers: [u8]) -> List<u8> {
+  jpeg_of([headers, quantization(), gray_frame(), huffman(0), huffman(0x10), scan([0x3f])])
+}
