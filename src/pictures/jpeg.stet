@@ -1,5 +1,6 @@
 // Strips a JPEG, which is a series of segments that each begin with a marker.
 import ./exif { Orientation }
+import ./jpeg_coding { Coding }
 import ./picture { Stripped, Unstrippable }
 
 const start_of_image: [u8; 2] = [0xff, 0xd8]
@@ -17,7 +18,7 @@ const profile_prefix = "ICC_PROFILE\0"
 const adobe_start = "Adobe\0\u{64}\0\0\0\0"
 
 // The file has it from `start` to `end`, which takes in a scan's pixel data.
-pub data Segment { marker: u8, body: [u8], start: Size, end: Size }
+data Segment { marker: u8, body: [u8], start: Size, end: Size }
 
 // All that stays of a JPEG.
 data Parts {
@@ -29,9 +30,15 @@ data Parts {
   had_notes: Bool = false,
 }
 
-pub fn strip(file: [u8]) -> Stripped { write(read(file)) }
+pub fn strip(file: [u8]) -> Stripped {
+  var coding = Coding.new()
+  parts = read(file, segment => coding.add(segment.marker, segment.body))
+  if not coding.is_whole() { fail Unstrippable {} }
+  write(parts)
+}
 
-fn read(file: [u8]) -> Parts {
+// `check` is given each of the segments that stay as they were stored.
+fn read(file: [u8], check: fn(Segment) fails Unstrippable) -> Parts {
   if not file.starts_with(start_of_image) { fail Unstrippable {} }
   var parts = Parts {}, at: Size = start_of_image.size, has_scan = false
   loop {
@@ -43,7 +50,10 @@ fn read(file: [u8]) -> Parts {
       // Viewers have settled the colors and the orientation by the first scan.
       0xe0..=0xef if not has_scan => parts.add_header(segment.marker, segment.body)
       0xe0..=0xef | jpeg.comment_marker => parts.had_notes = true
-      else => parts.coded.extend(file[segment.start..segment.end])
+      else => {
+        check(segment)
+        parts.coded.extend(file[segment.start..segment.end])
+      }
     }
 
     if segment.marker == scan_marker { has_scan = true }

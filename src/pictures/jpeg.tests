@@ -115,3 +115,71 @@ test "stray bytes, a wrong length or an incomplete profile are refused" {
   )
   expect strip(baseline(headers)) fails Unstrippable {}
 }
+
+fn tables() -> List<u8> { quantization() + huffman(0) + huffman(0x10) }
+
+fn color_frame(ids: [u8; 3] = [1, 2, 3]) -> List<u8> {
+  segment(0xc0, [8, 0, 8, 0, 8, 3, ids[0], 0x22, 0, ids[1], 0x11, 0, ids[2], 0x11, 0])
+}
+
+fn scan_of(ids: [u8]) -> List<u8> {
+  segment(0xda, concat([[u8(ids.size)], ids.flat_map(id => concat([[id, 0]])), [0, 63, 0]])) + [1]
+}
+
+fn frame_without_height() -> List<u8> { segment(0xc0, [8, 0, 0, 0, 8, 1, 1, 0x11, 0]) }
+
+test "the less usual ways to code a picture are kept" {
+  refinement = segment(0xda, [1, 1, 0x33, 0, 0, 0x10]) + [1]  // It uses neither of its tables.
+  wide_table = segment(0xdb, concat([[0x10], [u8(1); 128], [1], [u8(1); 64]]))
+  clean = jpeg_of([
+    each(
+      tables() + color_frame() + scan_of([1, 2, 3]),
+      tables() + color_frame() + scan_of([1]) + scan_of([2, 3]),
+      tables() + color_frame([1, 1, 1]) + scan_of([1, 1, 1]),
+      wide_table + huffman(0) + huffman(0x10) + gray_frame(0xc1) + scan([1]),
+      tables() + frame_without_height() + scan([1]) + segment(0xdc, [0, 8]),
+      quantization() + huffman(0) + gray_frame(0xc2) + scan([1], last: 0) + refinement,
+    ),
+  ])
+  expect strip(clean) == Stripped { bytes: clean, had_notes: false }
+}
+
+test "a picture is refused if it lacks a part, or if one has bytes to spare" {
+  var parts: List<List<u8>> = [
+    quantization(),
+    gray_frame(),
+    huffman(0),
+    huffman(0x10),
+    segment(0xdd, [0, 1]),
+    scan([]),
+  ]
+  expect not strip(jpeg_of([parts.flat_map(part => part) + [1]])).had_notes
+  at = each(0..parts.size)
+  if each(false, true) {
+    parts[at] = segment(parts[at][1], concat([parts[at][4..], each("\0", "2027")]))
+  } else if parts.remove(at)[1] == 0xdd {
+    return  // The restart interval is optional.
+  }
+
+  expect strip(jpeg_of([parts.flat_map(part => part) + [1]])) fails Unstrippable {}
+}
+
+test "a picture is refused unless it's one whole frame, baseline or progressive" {
+  file = jpeg_of([
+    each(
+      tables(),
+      tables() + gray_frame(),
+      tables() + gray_frame() + scan([]),
+      tables() + scan([1]) + gray_frame(),
+      tables() + gray_frame() + scan([1]) + gray_frame() + scan([1]),
+      tables() + gray_frame() + scan_of([2]),
+      tables() + color_frame() + scan_of([1, 2]),
+      tables() + frame_without_height() + scan([1]),
+      tables() + gray_frame() + scan([1]) + segment(0xdc, "27"),
+      tables() + gray_frame() + segment(0xf0, "2027") + scan([1]),
+      tables() + gray_frame(0xc3) + scan([1]),
+      tables() + gray_frame(0xc9) + scan([1]),
+    ),
+  ])
+  expect strip(file) fails Unstrippable {}
+}
