@@ -103,3 +103,41 @@ pub fn scan(pixels: [u8], first: u8 = 0, last: u8 = 63) -> List<u8> {
 pub fn baseline(headers: [u8]) -> List<u8> {
   jpeg_of([headers, quantization(), gray_frame(), huffman(0), huffman(0x10), scan([0x3f])])
 }
+
+// The tags of a gray picture of two pixels by two, whose one strip is at offset 8.
+pub fn gray_tags() -> List<Tag> {
+  [
+    shorts(256, [2]),
+    shorts(257, [2]),
+    shorts(258, [8]),
+    shorts(259, [1]),
+    shorts(262, [1]),
+    longs(273, [8]),
+    shorts(277, [1]),
+    shorts(278, [2]),
+    longs(279, [4]),
+    fractions(282, [72, 1]),
+    fractions(283, [72, 1]),
+    shorts(296, [2]),
+  ]
+}
+
+// Returns those tags with some added or replaced. A change that has no numbers removes its tag.
+pub fn gray_tags_with(changes: [Tag]) -> List<Tag> {
+  others = gray_tags().filter(tag => changes.all(change => change.id != tag.id))
+  (others + changes.filter(change => not change.numbers.is_empty())).sorted_by(tag => tag.id)
+}
+
+// The changes that make it two tiles of three pixels by two, which have to be at offset 8.
+pub fn two_tiles() -> List<Tag> {
+  [
+    shorts(256, [4]),
+    longs(273, []),
+    longs(278, []),
+    longs(279, []),
+    shorts(322, [3]),
+    shorts(323, [2]),
+    longs(324, [8, 14]),
+    longs(325, [6, 6]),
+  ]
+}

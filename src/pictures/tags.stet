@@ -17,7 +17,12 @@ pub data File { bytes: [u8], order: ByteOrder }
 // A run of a file's bytes, as the file gives it. It may go past the end.
 pub data Span { start: u32, size: u32 }
 
+pub fn Span.end(self) -> Int { Int(@start) + @size }
+
 pub data Entry { tag: u16, type_code: u16, count: u32, value: Span }
+
+// `next` is the offset of the next directory, or 0.
+pub data Directory { span: Span, entries: List<Entry>, next: u32 }
 
 // A value of an unknown type can't be found, so it's given no bytes.
 pub table item_size(type_code: u16) -> u8 {
@@ -45,6 +50,24 @@ pub fn File.u32_at(self, at: Int) -> u32 {
 }
 
 pub fn File.first_directory(self) -> u32 { @u32_at(4) }
+
+pub fn File.bytes_in(self, span: Span) -> [u8] {
+  @bytes.slice(span.start, span.end()) else fail Unstrippable {}
+}
+
+// Fails unless the file has all of the directory, and all of its values.
+pub fn File.directory(self, start: u32) -> Directory {
+  count = @u16_at(start)
+  span = Span { start, size: u32(2 + entry_size * Int(count) + 4) }
+  var entries = List<Entry>()
+  for index in 0..count {
+    entry = @entry(start, u16(index))
+    if entry.value.end() > @bytes.size { fail Unstrippable {} }
+    entries.push(entry)
+  }
+
+  Directory { span, entries, next: @u32_at(span.end() - 4) }
+}
 
 pub fn File.entry(self, directory: u32, index: u16) -> Entry {
   at = Int(directory) + 2 + entry_size * Int(index)
