@@ -10,7 +10,7 @@ pub const field_size = 4
 
 // The types of value that this program names.
 pub const short: u16 = 3
-pub const long: u16 = 4
+const long: u16 = 4
 
 pub data File { bytes: [u8], order: ByteOrder }
 
@@ -25,7 +25,7 @@ pub data Entry { tag: u16, type_code: u16, count: u32, value: Span }
 pub data Directory { span: Span, entries: List<Entry>, next: u32 }
 
 // A value of an unknown type can't be found, so it's given no bytes.
-pub table item_size(type_code: u16) -> u8 {
+table item_size(type_code: u16) -> u8 {
   1 or 2 or 6 or 7   => 1
   3 or 8             => 2
   4 or 9 or 11 or 13 => 4
@@ -96,12 +96,18 @@ pub fn short_bytes(number: u16, order: ByteOrder) -> [u8; 2] {
   if order is :big { number.be_bytes() } else { number.le_bytes() }
 }
 
-pub fn long_bytes(number: u32, order: ByteOrder) -> [u8; 4] {
+fn long_bytes(number: u32, order: ByteOrder) -> [u8; 4] {
   if order is :big { number.be_bytes() } else { number.le_bytes() }
 }
 
 // A tag and its values, as they're to be written.
 pub data Field { tag: u16, type_code: u16, count: u32, bytes: List<u8> }
+
+pub fn longs(tag: u16, numbers: [u32], order: ByteOrder) -> Field {
+  var bytes = List<u8>()
+  for number in numbers { bytes.extend(long_bytes(number, order)) }
+  Field { tag, type_code: long, count: to_u32(numbers.size), bytes }
+}
 
 // Returns a file with a header, then `body`, then one directory, and then its long values. The
 // fields have to be in the order of their tags.

@@ -1,0 +1,140 @@
+import cursor { ByteOrder }
+import ./examples {
+  Tag, ascii, blob, directory_at, fractions, gray_tags, gray_tags_with, in_order, longs, shorts,
+  tagged, two_tiles,
+}
+
+fn gray(changes: [Tag] = [], pixels: [u8] = "abcd", order: ByteOrder = :big) -> List<u8> {
+  tagged(pixels, gray_tags_with(changes), order)
+}
+
+// Returns the file with the last four bytes of a tag's entry replaced.
+fn with_field(take file: List<u8>, tag: Int, field: [u8]) -> List<u8> {
+  directory = Int(file.load_be32(4))
+  for index in 0..file.load_be16(directory) {
+    at = directory + 2 + 12 * index
+    if file.load_be16(at) == tag { file[at + 8..at + 12].copy_from(field) }
+  }
+
+  file
+}
+
+// Every setting but those of tiles, of JPEG and of the orientation.
+fn many_settings() -> List<Tag> {
+  lone = [266, 284, 290, 292, 293, 317, 332, 334, 338, 339, 531, 32995, 32996]
+  lone.map(id => shorts(id, [1])) + [
+    shorts(259, [5]),
+    shorts(291, [7; 256]),
+    shorts(301, [7; 256]),
+    fractions(318, [7; 4]),
+    fractions(319, [7; 12]),
+    shorts(320, [7; 768]),
+    shorts(336, [0, 255]),
+    fractions(340, [0, 1]),
+    fractions(341, [1, 1]),
+    shorts(342, [7; 6]),
+    fractions(529, [7; 6]),
+    shorts(530, [1, 1]),
+    fractions(532, [7; 4]),
+    blob(34675, "a profile"),
+    longs(50674, [4, 0]),
+  ]
+}
+
+test "a picture with no notes is unchanged, if it's laid out as the copies are" {
+  order = each(ByteOrder.all)
+  clean = each(
+    gray(many_settings(), "abcd", order),
+    gray([shorts(274, [6])], "abcd", order),
+    gray(two_tiles(), "abcdefghijkl", order),
+  )
+  expect strip(clean) == Stripped { bytes: clean, had_notes: false }
+}
+
+type NoteTag = Int where 0 <= it <= 65535
+
+test "any notes, anywhere, are stripped to the same bytes" (
+  notes: List<(NoteTag, List<u8>)>,
+  unused: (List<u8>, List<u8>, List<u8>),
+  is_big: Bool,
+  is_reversed: Bool,
+) {
+  order: ByteOrder = if is_big { :big } else { :little }
+  (before, between, tail) = unused
+  settings = [shorts(257, [4]), shorts(274, [8]), longs(279, [4, 4]), blob(34675, "a profile")]
+  clean = gray(settings[..] + [longs(273, [8, 12])], "abcdefgh", order)
+
+  // The second strip is stored first.
+  offsets = shorts(273, [12 + before.size + between.size, 8 + before.size])
+  var entries = gray_tags_with(settings[..] + [offsets])
+  for (id, bytes) in notes {
+    is_known = id == 330 or tiff_page.Setting.all.any(setting => setting.tag == id)
+    entries.push(blob(if is_known { 700 } else { id }, bytes))
+  }
+
+  if is_reversed { entries.reverse() }
+  stripped = strip(tagged(concat([before, "efgh", between, "abcd"]), entries, order) + tail)
+  expect stripped.bytes == clean
+  if not notes.is_empty() or max(before.size, between.size) > 1 or tail.size > 1 {
+    expect stripped.had_notes
+  }
+}
+
+test "another layout, an upright orientation or a zero for alignment isn't a note" {
+  end = 8 + directory_at(8, gray_tags(), :big).size
+  directory_first = directory_at(8, gray_tags_with([shorts(273, [end])]), :big)
+  file = each(concat(["MM\0*\0\0\0\u{8}", directory_first, "abcd"]), gray([shorts(274, [1])]))
+  expect strip(file) == Stripped { bytes: gray(), had_notes: false }
+
+  odd = gray([shorts(259, [5]), longs(279, [3])], "abc")
+  expect strip(odd) == Stripped { bytes: odd, had_notes: false }
+}
+
+test "unused bytes and an impossible orientation are notes" {
+  file = each(
+    gray([], "abcd\0\0"),
+    gray([longs(273, [9])], "\0abcd"),
+    concat([gray(), "\0"]),
+    with_field(gray(), 296, "\0\u{2}27"),
+    gray([shorts(274, [2027])]),
+  )
+  expect strip(file) == Stripped { bytes: gray(), had_notes: true }
+}
+
+test "blocks or values that share their bytes are kept" {
+  strips = [shorts(257, [6]), longs(273, [8, 12, 8]), longs(279, [4, 4, 4])]
+  shared = gray(strips, "abcdefgh")
+  expect strip(shared) == Stripped { bytes: shared, had_notes: false }
+
+  file = gray([fractions(286, [72, 1])])
+  last_value = in_order(file.size - 8, 4, :big)
+  expect strip(with_field(with_field(file, 282, last_value), 283, last_value)).bytes == gray()
+}
+
+test "nothing that stays can overlap a note or another part" {
+  noted = gray([shorts(259, [5]), ascii(270, "Scope 2"), ascii(306, "2027:01:04")], "abcdefgh")
+  (tag, number) = each(
+    (273, 4),               // the pixels are in the header
+    (279, 9),               // or run into the directory
+    (273, noted.size - 8),  // or are in the date
+    (282, noted.size - 8),  // and so is the resolution
+    (306, 8),               // the date starts in the pixels
+    (270, 10),
+  )
+  expect strip(noted).had_notes
+  expect strip(with_field(noted, tag, in_order(number, 4, :big))) fails Unstrippable {}
+
+  strips = [shorts(257, [4]), longs(273, [8, 10]), longs(279, [4, 4])]
+  expect strip(gray(strips, "abcdef")) fails Unstrippable {}
+}
+
+test "notes may overlap each other" {
+  noted = gray([ascii(305, "Scope 2"), ascii(306, "2027:01:04")])
+  expect strip(with_field(noted, 305, in_order(noted.size - 9, 4, :big))).bytes == gray()
+}
+
+test "a file that's cut short is refused, and so is a BigTIFF" {
+  whole = gray([ascii(306, "2027:01:04")], "abcd", each(ByteOrder.all))
+  for size in 0..whole.size { expect strip(whole[..size]) fails Unstrippable {} }
+  expect strip(gray().replace_first("*", "+")) fails Unstrippable {}
+}
