@@ -24,6 +24,8 @@ pub data Entry { tag: u16, type_code: u16, count: u32, value: Span }
 // `next` is the offset of the next directory, or 0.
 pub data Directory { span: Span, entries: List<Entry>, next: u32 }
 
+pub fn Directory.find(self, tag: u16) -> Entry? { @entries.first_where(entry => entry.tag == tag) }
+
 // A value of an unknown type can't be found, so it's given no bytes.
 table item_size(type_code: u16) -> u8 {
   1 or 2 or 6 or 7   => 1
@@ -87,6 +89,10 @@ pub fn File.number(self, entry: Entry, index: u32 = 0) -> u32 {
     4 | 13 => @u32_at(at)
     else => fail Unstrippable {}
   }
+}
+
+pub fn File.span(self, offsets: Entry, sizes: Entry, index: u32) -> Span {
+  Span { start: @number(offsets, index), size: @number(sizes, index) }
 }
 
 // No offset or size in a TIFF can be larger.

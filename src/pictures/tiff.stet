@@ -4,6 +4,7 @@ import ./exif { Orientation }
 import ./picture { Stripped, Unstrippable }
 import ./tags { Directory, Field, File, Span }
 import ./tiff_page { Page }
+import ./tiff_thumbnails
 
 // The strips or tiles, laid end to end for the new file.
 data Pixels {
@@ -17,15 +18,13 @@ type Use = structure | pixels | setting | note
 
 pub fn strip(bytes: [u8]) -> Stripped {
   file = tags.open(bytes)
-  directory = file.directory(file.first_directory())
-  if directory.next != 0 { fail Unstrippable {} }
-
+  (directory, has_thumbnails) = tiff_thumbnails.only_page(file)
   page = tiff_page.read(file, directory.entries)
   pixels = gather(page)
   has_gaps = check_layout(file, parts_of(page, directory, pixels))
   Stripped {
     bytes: tags.write(file.order, pixels.bytes, fields_for(page, pixels.blocks)),
-    had_notes: has_gaps or has_tagged_notes(page),
+    had_notes: has_thumbnails or has_gaps or has_tagged_notes(page),
   }
 }
 

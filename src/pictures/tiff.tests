@@ -138,3 +138,54 @@ test "a file that's cut short is refused, and so is a BigTIFF" {
   for size in 0..whole.size { expect strip(whole[..size]) fails Unstrippable {} }
   expect strip(gray().replace_first("*", "+")) fails Unstrippable {}
 }
+
+// Where the second directory is, in the files below.
+const second = 400
+
+// Returns a file with two directories, which ends with the bytes "tiny" at offset 800.
+fn two_directories(first: [Tag], other: [Tag], is_chained: Bool, last_next: Int = 0) -> List<u8> {
+  var file = if is_chained {
+    tagged("abcd", first, next: second)
+  } else {
+    tagged("abcd", first + [longs(330, [second])])
+  }
+
+  file.grow_to(second, 0)
+  file += directory_at(second, other, :big, last_next)
+  file.grow_to(800, 0)
+  concat([file, "tiny"])
+}
+
+fn each_thumbnail() -> List<Tag> {
+  each(
+    gray_tags_with([longs(254, [1]), longs(273, [800])]),
+    gray_tags_with([shorts(255, [2]), longs(273, [800])]),
+    [shorts(259, [6]), longs(513, [800]), longs(514, [4])].map(tag => tag),
+  )
+}
+
+test "a thumbnail is a note, before or after the page or below it" {
+  (one, other) = (gray_tags_with([longs(254, [0])]), each_thumbnail())
+  is_chained = each(true, false)
+  file = each(two_directories(one, other, is_chained), two_directories(other, one, is_chained))
+  expect strip(file) == Stripped { bytes: gray(), had_notes: true }
+  expect strip(file[..file.size - 1]) fails Unstrippable {}
+}
+
+test "a second page or a mask is refused, and so are two thumbnails with no page" {
+  is_chained = each(true, false)
+  other = gray_tags_with([longs(254, each([], [0], [2], [4])), longs(273, [800])])
+  expect strip(two_directories(gray_tags(), other, is_chained)) fails Unstrippable {}
+
+  small = each_thumbnail()
+  expect strip(two_directories(small, small, is_chained)) fails Unstrippable {}
+}
+
+test "a lone directory is the page, however it's marked" {
+  expect strip(gray([longs(254, [1])])) == Stripped { bytes: gray(), had_notes: true }
+}
+
+test "directories that loop or lead out of the file are refused" {
+  file = two_directories(gray_tags(), each_thumbnail(), each(true, false), each(12, second, 4096))
+  expect strip(file) fails Unstrippable {}
+}

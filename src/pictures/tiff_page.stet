@@ -155,7 +155,7 @@ pub fn Page.blocks(self) -> List<Span> {
 
   var blocks = List<Span>()
   for index in 0..count {
-    block = Span { start: @file.number(offsets, u32(index)), size: @file.number(sizes, u32(index)) }
+    block = @file.span(offsets, sizes, u32(index))
     if @file.bytes_in(block).is_empty() { fail Unstrippable {} }
     blocks.push(block)
   }
