@@ -37,6 +37,12 @@ pub fn strip(file: [u8]) -> Stripped {
   write(parts)
 }
 
+// Strips a strip, a tile or the shared tables of a JPEG-compressed TIFF, any of which is only part
+// of a picture. Returns none if it's damaged.
+pub fn strip_part(part: [u8]) -> List<u8>? {
+  write(Parts { ..read(part, _ => {}), orientation: none }).bytes catch _ { none }
+}
+
 // `check` is given each of the segments that stay as they were stored.
 fn read(file: [u8], check: fn(Segment) fails Unstrippable) -> Parts {
   if not file.starts_with(start_of_image) { fail Unstrippable {} }

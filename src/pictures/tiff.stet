@@ -1,6 +1,7 @@
 // Strips a TIFF. Its parts can be anywhere in the file, so the page is written afresh: its strips
 // or tiles in order, then its directory, and then its settings' values.
 import ./exif { Orientation }
+import ./jpeg
 import ./picture { Stripped, Unstrippable }
 import ./tags { Directory, Field, File, Span }
 import ./tiff_page { Page }
@@ -11,6 +12,7 @@ data Pixels {
   bytes: List<u8> = [],
   blocks: List<Span> = [],         // where each one is in the new file
   moved: Map<Span, Span> = Map(),  // the same, by where it was in the old one
+  had_notes: Bool = false,
 }
 
 // What a run of the file's bytes is used for.
@@ -24,7 +26,7 @@ pub fn strip(bytes: [u8]) -> Stripped {
   has_gaps = check_layout(file, parts_of(page, directory, pixels))
   Stripped {
     bytes: tags.write(file.order, pixels.bytes, fields_for(page, pixels.blocks)),
-    had_notes: has_thumbnails or has_gaps or has_tagged_notes(page),
+    had_notes: has_thumbnails or has_gaps or pixels.had_notes or has_tagged_notes(page),
   }
 }
 
@@ -41,7 +43,9 @@ fn gather(page: Page) -> Pixels {
     if block.size > room { fail Unstrippable {} }
     room -= block.size
 
-    kept = page.file.bytes_in(block)
+    stored = page.file.bytes_in(block)
+    kept = without_notes(page, stored)
+    if kept != stored { pixels.had_notes = true }
     start = tags.to_u32(tags.header_size + pixels.bytes.size)
     place = Span { start, size: tags.to_u32(kept.size) }
     pixels.bytes.extend(kept)
@@ -50,6 +54,12 @@ fn gather(page: Page) -> Pixels {
   }
 
   pixels
+}
+
+// JPEG is the one compression that has notes of its own. Damaged pixel data is copied as it's
+// stored.
+fn without_notes(page: Page, stored: [u8]) -> List<u8> {
+  if page.is_jpeg() and jpeg.strip_part(stored) is some(stripped) { stripped } else { stored }
 }
 
 fn fields_for(page: Page, blocks: [Span]) -> List<Field> {
@@ -67,6 +77,11 @@ fn fields_for(page: Page, blocks: [Span]) -> List<Field> {
       :orientation => if orientation_of(page) is some(turned) and turned != exif.upright {
         fields.push(exif.orientation_field(turned, order))
       }
+      :jpeg_tables => {
+        bytes = without_notes(page, page.file.bytes_in(entry.value))
+        count = tags.to_u32(bytes.size)
+        fields.push(Field { tag: entry.tag, type_code: entry.type_code, count, bytes })
+      }
       else => {
         bytes = page.file.bytes_in(entry.value)
         fields.push(Field { tag: entry.tag, type_code: entry.type_code, count: entry.count, bytes })
@@ -80,6 +95,11 @@ fn fields_for(page: Page, blocks: [Span]) -> List<Field> {
 fn orientation_of(page: Page) -> Orientation? { Orientation.of(try page.number(:orientation)) }
 
 fn has_tagged_notes(page: Page) -> Bool {
+  if page.settings.get(:jpeg_tables) is some(entry) {
+    stored = page.file.bytes_in(entry.value)
+    if without_notes(page, stored) != stored { return true }
+  }
+
   for _, entry in page.settings {
     // A short value leaves part of its entry unused.
     unused = page.file.bytes.slice(entry.value.end(), Int(entry.value.start) + tags.field_size)

@@ -1,7 +1,7 @@
 import cursor { ByteOrder }
 import ./examples {
-  Tag, ascii, blob, directory_at, fractions, gray_tags, gray_tags_with, in_order, longs, shorts,
-  tagged, two_tiles,
+  Tag, ascii, blob, baseline, directory_at, fractions, gray_frame, gray_tags, gray_tags_with,
+  in_order, jpeg_of, longs, quantization, scan, segment, shorts, tagged, two_tiles,
 }
 
 fn gray(changes: [Tag] = [], pixels: [u8] = "abcd", order: ByteOrder = :big) -> List<u8> {
@@ -188,4 +188,33 @@ test "a lone directory is the page, however it's marked" {
 test "directories that loop or lead out of the file are refused" {
   file = two_directories(gray_tags(), each_thumbnail(), each(true, false), each(12, second, 4096))
   expect strip(file) fails Unstrippable {}
+}
+
+test "what follows an uncompressed strip's last row is a note" {
+  expect strip(gray([longs(279, [8])], "abcd2027")) == Stripped { bytes: gray(), had_notes: true }
+}
+
+fn jpeg_compressed(in_tables: [u8], in_strip: [u8]) -> List<u8> {
+  pixels = jpeg_of([in_strip, gray_frame(), scan([1])])
+  tables = blob(347, jpeg_of([in_tables, quantization()]))
+  gray([shorts(259, [7]), longs(279, [pixels.size]), tables], pixels)
+}
+
+test "the notes in JPEG-compressed strips and tables go" {
+  (clean, note) = (jpeg_compressed("", ""), segment(each(0xfe, 0xe1), "Scope 2"))
+  expect strip(clean) == Stripped { bytes: clean, had_notes: false }
+  expect strip(each(jpeg_compressed(note, ""), jpeg_compressed("", note)))
+    == Stripped { bytes: clean, had_notes: true }
+}
+
+test "damaged JPEG pixel data is copied as it's stored" {
+  damaged = jpeg_compressed("", "stray bytes")
+  expect strip(damaged) == Stripped { bytes: damaged, had_notes: false }
+}
+
+test "with any other compression, nothing is taken for JPEG" {
+  pixels = baseline(segment(0xfe, "just pixels"))
+  settings = [shorts(259, [5]), longs(279, [pixels.size])]
+  expect strip(gray(settings[..] + [blob(347, "Scope 2")], pixels))
+    == Stripped { bytes: gray(settings, pixels), had_notes: true }
 }

@@ -64,8 +64,14 @@ table allows(values: Values, type_code: u16) -> Bool {
   _                     | _           => false
 }
 
-const old_jpeg = 6
-const palette = 3
+// Kinds of compression.
+const uncompressed: u32 = 1
+const old_jpeg: u32 = 6
+const jpeg: u32 = 7
+
+// Photometric interpretations.
+const palette: u32 = 3
+const ycbcr: u32 = 6
 
 // The pixels are stored in blocks, which are strips or tiles.
 data Grid { block_width: u32, block_height: u32, blocks_per_plane: u32, planes: u32 }
@@ -92,7 +98,11 @@ pub fn read(file: File, entries: [Entry]) -> Page {
   photometric = page.number(:photometric) else 0
   if photometric is not (0..=10 | 32844 | 32845) { fail Unstrippable {} }
   if photometric == palette and not page.settings.has(:color_map) { fail Unstrippable {} }
-  if page.number(:compression) == old_jpeg { fail Unstrippable {} }
+  if page.compression() == old_jpeg { fail Unstrippable {} }
+  if not page.is_jpeg() and page.settings.swap_remove(:jpeg_tables) is some(unused) {
+    page.notes.push(unused)
+  }
+
   page
 }
 
@@ -109,6 +119,12 @@ fn Page.positive(self, setting: Setting, if_absent: u32 = 0) -> u32 {
 fn Page.samples(self) -> u16 {
   u16.of(@positive(:samples_per_pixel, 1)) else fail Unstrippable {}
 }
+
+fn Page.compression(self) -> u32 { @number(:compression) else uncompressed }
+
+pub fn Page.is_jpeg(self) -> Bool { @compression() == jpeg }
+
+fn Page.is_planar(self) -> Bool { @number(:planar_configuration) == 2 }
 
 fn Page.is_tiled(self) -> Bool { @settings.has(:tile_width) }
 
@@ -135,7 +151,7 @@ fn Page.grid(self) -> Grid {
     block_width,
     block_height,
     blocks_per_plane: product(Int(width).ceil_div(block_width), Int(height).ceil_div(block_height)),
-    planes: if @number(:planar_configuration) == 2 { @samples() } else { 1 },
+    planes: if @is_planar() { @samples() } else { 1 },
   }
 }
 
@@ -154,11 +170,57 @@ pub fn Page.blocks(self) -> List<Span> {
   if offsets.count != count or sizes.count != count { fail Unstrippable {} }
 
   var blocks = List<Span>()
-  for index in 0..count {
-    block = @file.span(offsets, sizes, u32(index))
-    if @file.bytes_in(block).is_empty() { fail Unstrippable {} }
-    blocks.push(block)
+  for plane in 0..grid.planes {
+    row_size = @row_size(grid, u32(plane))
+    for index in 0..grid.blocks_per_plane {
+      block = @file.span(offsets, sizes, tags.to_u32(blocks.size))
+      if @file.bytes_in(block).is_empty() { fail Unstrippable {} }
+
+      // Whatever follows the last row is unused, and may be left over from anything.
+      size = if row_size is some(bytes) {
+        product(bytes, @rows(grid, u32(index)))
+      } else {
+        block.size
+      }
+
+      if size > block.size { fail Unstrippable {} }
+      blocks.push(Span { ..block, size })
+    }
   }
 
   blocks
+}
+
+// A tile is whole even at the picture's edge, but the last strip may be short.
+fn Page.rows(self, grid: Grid, block: u32) -> Int {
+  if @is_tiled() { return grid.block_height }
+  min(grid.block_height, Int(@positive(:height)) - product(block, grid.block_height))
+}
+
+// Returns the bytes in each row of a plane's blocks, or none if they're compressed or subsampled.
+fn Page.row_size(self, grid: Grid, plane: u32) -> u32? {
+  if @compression() != uncompressed or @is_subsampled() { return none }
+  var bits = 0
+  if @is_planar() {
+    bits = @bits_in(plane)
+  } else {
+    for sample in 0..@samples() { bits += @bits_in(u32(sample)) }
+  }
+
+  tags.to_u32((Int(grid.block_width).checked_mul(bits) else fail Unstrippable {}).ceil_div(8))
+}
+
+// One value may stand for all of a pixel's samples.
+fn Page.bits_in(self, sample: u32) -> u32 {
+  entry = @settings.get(:bits_per_sample) else return 1
+  bits = @file.number(entry, if entry.count == 1 { 0 } else { sample })
+  if bits == 0 { fail Unstrippable {} }
+  bits
+}
+
+// YCbCr is subsampled unless it says otherwise.
+fn Page.is_subsampled(self) -> Bool {
+  if @number(:photometric) != ycbcr { return false }
+  entry = @settings.get(:ycbcr_subsampling) else return true
+  @file.number(entry, 0) != 1 or @file.number(entry, 1) != 1
 }

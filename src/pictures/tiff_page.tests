@@ -62,3 +62,31 @@ test "a page with more tiles than a number can hold is refused" {
   changes = most[..] + two_tiles().filter(tag => most.all(other => other.id != tag.id))
   expect read_with(gray_tags_with(changes)) fails Unstrippable {}
 }
+
+test "an uncompressed block ends with its last row, and has to reach it" {
+  (changes, sizes) = each(
+    ([shorts(256, [9]), shorts(258, [1])][..], [4][..]),
+    ([shorts(256, [9]), shorts(258, [])][..], [4][..]),
+    ([shorts(257, [3])][..], [4, 2][..]),
+    ([shorts(258, [5, 6, 5]), shorts(277, [3])][..], [8][..]),
+    ([shorts(258, [16, 4]), shorts(277, [2]), shorts(284, [2])][..], [8, 2][..]),
+    ([shorts(262, [6]), shorts(277, [3]), shorts(530, [1, 1])][..], [12][..]),
+  )
+  spare = each(-1, 0, 3)
+  offsets = longs(273, sizes.map(_ => 8))
+  entries = gray_tags_with(changes + [offsets, longs(279, sizes.map(size => size + spare))])
+  if spare < 0 {
+    expect read_with(entries) fails Unstrippable {}
+  } else {
+    expect read_with(entries).1.map(block => Int(block.1)) == sizes
+  }
+}
+
+test "a compressed or subsampled block keeps its stated size" {
+  changes = each(
+    [shorts(259, [each(5, 8, 32773, 50000)])][..],
+    [shorts(262, [6]), shorts(277, [3]), shorts(530, each([], [2, 1]))][..],
+  )
+  size = each(1, 16)
+  expect read_with(gray_tags_with(changes + [longs(279, [size])])).1 == [(8, u32(size))]
+}
