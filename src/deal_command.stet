@@ -6,27 +6,29 @@ import unicode
 import ./folders { Source }
 import ./labels { Labels }
 import ./padding { Padding }
-import ./samples { Survey }
+import ./samples { HoldReason, Notes, Survey }
 import ./saving
 import ./sets { TooFewToRepeat }
 
 type Reviews = Int where it >= 1
 
 pub data Options {
-  out: cli.File,      // the new folder that gets a folder for each reviewer
-  key: cli.File,      // the new file that says which sample each code stands for
-  labels: cli.File,   // a file that lists the revealing labels, one on each line
-  reviewers: Text,    // the reviewers' names, with commas between them
-  reviews: Reviews,   // how many different reviewers get each sample
+  out: cli.File,  // the new folder that gets a folder for each reviewer
+  key: cli.File,  // the new file that says which sample each code stands for
+  labels: cli.File,  // a file that lists the revealing labels, one on each line
+  reviewers: Text,  // the reviewers' names, with commas between them
+  reviews: Reviews,  // how many different reviewers get each sample
   repeats: Size = 2,  // how many samples each reviewer gets a second time
-  pad: Bool,          // refuse samples that can't be padded to one size, as pictures are by default
-  exact: Bool,        // make byte-for-byte copies, though their sizes can give the repeats away
+  pad: Bool,  // refuse samples that can't be padded to one size, as pictures are by default
+  exact: Bool,  // make byte-for-byte copies, though their sizes can give the repeats away
+  strip: Bool,  // take the notes, such as dates and cameras, out of JPEG, PNG and TIFF pictures
 }
   where are_folder_names(names_in(reviewers)),
     "a reviewer's name can't be blank, start with a dot, or have a slash or a control character",
     are_different(names_in(reviewers)), "--reviewers names someone twice",
     reviews <= names_in(reviewers).size, "--reviews is more than the number of reviewers",
-    not (pad and exact), "--pad and --exact can't both be given"
+    not (pad and exact), "--pad and --exact can't both be given",
+    not (strip and exact), "--strip and --exact can't both be given"
 
 pub Options is cli.Cli {
   out as "--out FOLDER"
@@ -53,7 +55,8 @@ pub fn run(tree_path: Path, options: Options) {
   check_places(tree_path, out, key_path)
   listed = read_labels(options.labels.path())
   tree = io.Folder.open_to_read(tree_path)
-  survey = samples.survey(tree, listed)
+  notes: Notes = if options.strip { :strip } else { :keep }
+  survey = samples.survey(tree, listed, notes)
   report_left_out(survey)
   if survey.samples.is_empty() { fail error.other("there's no sample to deal") }
 
@@ -65,7 +68,15 @@ pub fn run(tree_path: Path, options: Options) {
 
   extension = choose_extension(paths, listed)
   chosen = choose_padding(survey, extension, options)
-  source = Source { tree, samples: survey.samples, labels: listed, extension, padding: chosen }
+  source = Source {
+    tree,
+    samples: survey.samples,
+    labels: listed,
+    extension,
+    notes,
+    padding: chosen,
+  }
+
   saving.save_deal(out, key_path, names, planned, source)
 
   Console.print(
@@ -106,10 +117,18 @@ fn read_labels(path: Path) -> Labels {
 
 fn report_left_out(survey: Survey) {
   for file in survey.held_back {
-    Console.line("held back {file.path}: it has {file.finding.label} at byte {file.finding.offset}")
+    Console.line("held back {file.path}: {explain(file.reason)}")
   }
 
   for file in survey.skipped { Console.line("skipped {file.path}: {file.reason.message}") }
+}
+
+fn explain(reason: HoldReason) -> LogLine {
+  match reason {
+    :label(finding) => "it has {finding.label} at byte {finding.offset}"
+    :unstrippable => "it isn't a picture that can be stripped"
+    :label_once_stripped(label) => "it has {label} once stripped"
+  }
 }
 
 fn choose_extension(paths: [Text], listed: Labels) -> Text {
@@ -119,7 +138,7 @@ fn choose_extension(paths: [Text], listed: Labels) -> Text {
   }
 }
 
-// Returns none if the copies are to be byte for byte.
+// Returns none if the copies aren't to be padded.
 fn choose_padding(survey: Survey, extension: Str, options: Options) -> Padding? {
   if options.exact { return none }
   if padding.suits(extension) { return padding.for_samples(survey.samples) }

@@ -7,8 +7,9 @@ import system
 import tasks
 import ./labels { Labels }
 import ./padding { Padding }
-import ./samples { Sample }
+import ./samples { Notes, Sample }
 import ./sets { ReviewSet }
+import ./stripping
 
 const sheet_name = "grades.csv"
 
@@ -25,7 +26,8 @@ pub data Source {
   samples: List<Sample>,
   labels: Labels,
   extension: Text,
-  padding: Padding?,  // none if the copies are byte for byte
+  notes: Notes,
+  padding: Padding?,
 }
 
 // Fills an empty folder with the set's copies and a sheet for their grades, and makes it durable.
@@ -99,12 +101,21 @@ fn even_out(folder: io.Folder, name: Str, mode: Int) {
   file_details.set_metadata(folder, name, mode: mode, modified: time, accessed: time)
 }
 
-// The bytes are the sample's, and then just enough filler to reach any padded size.
+// The bytes are the sample's picture, and then just enough filler to reach any padded size.
 spec fn Source.is_copy_of(self, number: Int, contents: [u8]) -> Bool {
   @samples.get(number) is some(sample)
     and sample.size <= contents.size
     and contents.size == (@padding?.size else sample.size)
-    and sample.digest == sha256.sha256(contents[..sample.size])
+    and @is_picture_of(sample, contents[..sample.size])
+}
+
+// The bytes are the sample's own, or what stripping makes of them if the deal asks for that.
+spec fn Source.is_picture_of(self, sample: Sample, picture: [u8]) -> Bool {
+  if @notes is not :strip { return sample.digest == sha256.sha256(picture) }
+  any original: List<u8> {
+    sample.digest == sha256.sha256(original)
+      and stripping.strip(original, samples.extension_of(sample.path))?.bytes == picture
+  }
 }
 
 // Reads a sample again, and fails unless it's still what the survey searched and the key records.
@@ -113,10 +124,14 @@ fn Source.copy_of(self, number: Int) -> List<u8> {
 
   sample = @samples[number]
   var contents = @tree.read(sample.path)
-  if contents.size != sample.size or sha256.sha256(contents) != sample.digest {
-    fail @tree.error(sample.path, :changed)
+  if sha256.sha256(contents) != sample.digest { fail @tree.error(sample.path, :changed) }
+  if @notes is :strip {
+    picture = stripping.strip(contents, samples.extension_of(sample.path))
+      else fail @tree.error(sample.path, :changed)
+    contents = picture.bytes
   }
 
+  if contents.size != sample.size { fail @tree.error(sample.path, :changed) }
   if @padding is some(wanted) {
     contents = wanted.pad(contents, @labels)
       else fail error.other("{sample.path} can't be padded without making a label. Try --exact")

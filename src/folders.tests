@@ -10,6 +10,7 @@ fn source_of(surveyed: Str) -> Source {
     samples: [Sample { path: "1.jpg", size: surveyed.size, digest: sha256.sha256(surveyed) }],
     labels: Labels.parse("placebo"),
     extension: ".jpg",
+    notes: :keep,
     padding: none,
   }
 }

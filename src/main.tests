@@ -1,5 +1,6 @@
 // These tests run the real main on a simulated machine.
 import codec
+import cursor { ByteOrder }
 import file_details
 import sha256
 import sim
@@ -10,6 +11,9 @@ import server/scenarios {
   start_command, write_file,
 }
 import ./key
+import ./pictures/examples {
+  Tag, ascii, baseline, chunk, gray_tags_with, longs, png_header, png_of, segment, shorts, tagged,
+}
 
 const clean_samples: List<Text> = ["in/a/1.jpg", "in/a/2.jpg", "in/b/1.JPG"]
 const places = "in --out out --key key.csv --labels labels"
@@ -772,5 +776,207 @@ test "nothing is printed for a sheet or a key that doesn't fit" with scenarios {
     expect_refusal("unblind sheet key.csv", 1, "isn't a key")
     expect_refusal("unblind key.csv key.csv", 1, "no column named grade")
     expect_refusal("unblind key.csv", 2, "SHEETS")
+  })
+}
+
+// A TIFF from a microscope, laid out as in the ticket that asked for --strip: the header, the
+// pixels, the notes, one value for both resolutions, and then the directory.
+fn scope_tiff(
+  pixels: Str,
+  orientation: Int? = none,
+  order: ByteOrder = :little,
+  description: Str = "Scope 2",
+  next: Int = 0,
+) -> List<u8> {
+  notes = "2027:01:04 10:00:00\0{description}\0"
+  resolution = [72, 1].flat_map(number => examples.in_order(number, 4, order))
+  body = concat([pixels, notes, List.filled(notes.size % 2, u8(0)), resolution])
+  turn = shorts(274, if orientation is some(number) { [number] } else { [] })
+
+  // Each of these is a tag, its type, its count and its offset.
+  pointers = [
+    (270, 2, description.size + 1, 32),
+    (282, 5, 1, body.size),
+    (283, 5, 1, body.size),
+  ][..] + [(306, 2, 20, 12)]
+  entries = gray_tags_with(pointers.map(pointer => longs(pointer.0, [0])) + [turn])
+  var file = tagged(body, entries, order, next)
+  for (id, type_code, count, offset) in pointers {
+    at = 12
+      + body.size
+      + 12 * (entries.find_where(entry => entry.id == id) else panic("it's there"))
+    fields = [(type_code, 2), (count, 4), (offset, 4)]
+    file[at..at + 10].copy_from(fields.flat_map(((n, size)) => examples.in_order(n, size, order)))
+  }
+
+  file
+}
+
+fn clean_tiff(pixels: Str, changes: [Tag] = [], order: ByteOrder = :little) -> List<u8> {
+  tagged(pixels, gray_tags_with(changes), order)
+}
+
+fn write_scope_tablets() {
+  write_file("tablets/active/1.tif", scope_tiff("abcd"))
+  write_file("tablets/placebo/1.tif", scope_tiff("efgh", orientation: 6))
+  write_file("labels.txt", "placebo\n")
+}
+
+fn strip_deal(options: Str = "--reviewers ann,bob --reviews 1 --repeats 0") -> Text {
+  "deal tablets --out out --key key.csv --labels labels.txt {options} --strip"
+}
+
+// Expects each copy to be its sample's stripped picture, padded as for the largest of those.
+fn expect_stripped(active: [u8] = clean_tiff("abcd")) {
+  placebo = clean_tiff("efgh", [shorts(274, [6])])
+  largest = max(active.size, placebo.size)
+  for row in saved_key() {
+    bytes = read_file_bytes("out/{row.reviewer}/{row.code}.tif") else panic("a copy is missing")
+    expect bytes.starts_with(if row.sample.starts_with("active/") { active } else { placebo })
+    expect bytes.size == largest + largest / 4 + 4096
+    expect not bytes.contains("2027:") and not bytes.contains("Scope")
+    original = read_file_bytes("tablets/{row.sample}") else panic("a sample is missing")
+    expect row.sha256 == codec.hex(sha256.sha256(original))
+  }
+}
+
+const two_dealt = "ann: 1 copy\nbob: 1 copy\n"
+const unstrippable = "it isn't a picture that can be stripped"
+
+test "--strip deals padded pictures without their notes" with scenarios {
+  with_tool(() => {
+    write_scope_tablets()
+    expect run_command(strip_deal("--reviewers ann,bob --reviews 2 --repeats 1")) == CommandResult {
+      stdout: "2 samples dealt, 0 held back, 0 skipped\nann: 3 copies\nbob: 3 copies\n",
+    }
+
+    expect_stripped()
+    expect Set.of(dealt_copies("out/")).size == 6
+  })
+}
+
+test "copies can't be both stripped and exact" with scenarios {
+  with_tool(() => {
+    write_scope_tablets()
+    expect_refusal("{strip_deal()} --exact", 2, "--strip and --exact")
+  })
+}
+
+test "a stray file has no say in a stripped deal's extension or padding" with scenarios {
+  with_tool(() => {
+    write_scope_tablets()
+    write_file("tablets/active/Thumbs.db", "thumbnails".repeat(100))
+    write_file("tablets/.DS_Store", "x")
+    expect run_command("{strip_deal()} --pad") == CommandResult {
+      stdout: "held back active/Thumbs.db: {unstrippable}\nskipped .DS_Store: it's hidden\n"
+        + "2 samples dealt, 1 held back, 1 skipped\n{two_dealt}",
+    }
+
+    expect_stripped()
+  })
+}
+
+test "a label holds a file back if it's in a note, or appears once the notes are out"
+    with scenarios {
+  with_tool(() => {
+    write_scope_tablets()
+    write_file("tablets/placebo/2.tif", scope_tiff("ijkl", description: "Scope 2, placebo"))
+    write_file("tablets/placebo/3.txt", "a list")
+    write_file("tablets/placebo/4.txt", "the Placebo lot")
+    strips = [shorts(257, [4]), longs(273, [8, 16]), longs(279, [4, 4])]
+    write_file("tablets/placebo/5.tif", clean_tiff("plac2027ebo!", strips))
+    expect run_command(strip_deal()).stdout == """
+      held back placebo/2.tif: it has placebo at byte 41
+      held back placebo/3.txt: {unstrippable}
+      held back placebo/4.txt: it has placebo at byte 4
+      held back placebo/5.tif: it has placebo once stripped
+      2 samples dealt, 4 held back, 0 skipped
+      {two_dealt}
+      """
+    expect_stripped()
+  })
+}
+
+test "damaged and misnamed pictures are held back, and the rest are dealt" with scenarios {
+  with_tool(() => {
+    whole = scope_tiff("abcd")
+    second_page = examples.directory_at(whole.size, examples.gray_tags(), :little)
+    write_file("tablets/active/1.TIFF", scope_tiff("abcd", orientation: 8, order: :big))
+    write_file("tablets/active/2.tif", whole[..whole.size - 40])
+    write_file("tablets/active/3.tif", scope_tiff("mnop", next: whole.size) + second_page)
+    write_file("tablets/active/4.tif", scope_tiff("qrst", next: 48))
+    write_file("tablets/active/5.tif", clean_tiff("uvwx", [longs(273, [4096])]))
+    write_file("tablets/active/6.jpg", whole)
+    write_file("tablets/active/7.tif", "")
+    write_file("tablets/placebo/1.tif", scope_tiff("efgh", orientation: 6))
+    write_file("labels.txt", "placebo\n")
+    held = ["2.tif", "3.tif", "4.tif", "5.tif", "6.jpg", "7.tif"]
+    expect run_command("{strip_deal()} --pad") == CommandResult {
+      stdout: held.map(name => "held back active/{name}: {unstrippable}\n").join("")
+        + "2 samples dealt, 6 held back, 0 skipped\n{two_dealt}",
+    }
+
+    expect_stripped(clean_tiff("abcd", [shorts(274, [8])], :big))
+  })
+}
+
+test "a deal is refused if too few of its files can be stripped" with scenarios {
+  with_tool(() => {
+    write_file("tablets/active/1.jpg", "one")
+    write_file("tablets/placebo/1.png", "second")
+    write_file("labels.txt", "placebo\n")
+    held = "held back active/1.jpg: {unstrippable}\nheld back placebo/1.png: {unstrippable}\n"
+    expect run_command(strip_deal())
+      == CommandResult { exit_code: 1, stdout: held, stderr: "blind: there's no sample to deal\n" }
+
+    write_scope_tablets()
+    run = run_command(strip_deal("--reviewers ann --reviews 1 --repeats 3"))
+    expect run.exit_code == 1
+      and run.stdout == held
+      and run.stderr.contains("--repeats is too high")
+  })
+}
+
+fn gray_png(notes: [u8]) -> List<u8> {
+  png_of([png_header(color: 0), chunk("IDAT", "pixels"), notes, chunk("IEND", "")])
+}
+
+test "a mix of kinds is stripped, but has no extension and isn't padded" with scenarios {
+  with_tool(() => {
+    write_file("tablets/1.JPEG", baseline(segment(0xfe, "Scope 2")))
+    write_file("tablets/2.png", gray_png(chunk("tEXt", "Source\0Scope 2")))
+    write_file("tablets/3.tiff", clean_tiff("abcd", [ascii(272, "Scope 2")]))
+    write_file("labels.txt", "placebo\n")
+    expect_refusal("{strip_deal()} --pad", 1, "--pad needs")
+
+    run = run_command(strip_deal())
+    expect run.exit_code == 0 and run.stderr.contains("have none") and run.stderr.contains("sizes")
+    expect saved_key()
+        .sorted_by(row => row.sample)
+        .filter_map(row => read_file_bytes("out/{row.reviewer}/{row.code}"))
+      == [baseline(""), gray_png(""), clean_tiff("abcd")]
+  })
+}
+
+test "a sample whose notes change during a stripped deal stops it" with scenarios {
+  with_tool(() => {
+    write_scope_tablets()
+    operation = each(1..=operations)
+    changed = scope_tiff("abcd", description: "Scope 3")
+    (run, change) = sim.pause_at_file_operation(
+      operation,
+      1m,
+      () => run_command(strip_deal()),
+      _ => {
+        write_file("tablets/active/1.tif", changed)
+        has_folder("out") and files_below("out/").is_empty()  // It's surveyed, and not yet copied.
+      },
+    )
+
+    if operation == operations { expect change is none }
+    if change == true or run.exit_code != 0 {
+      expect run.stderr.contains("changed") and not has_folder("out")
+      expect read_file("key.csv") is none
+    }
   })
 }

@@ -2,11 +2,18 @@
 import io
 import sha256
 import ./labels { Finding, Labels }
+import ./stripping
 
-// `path` is relative to the top of the tree.
+// `path` is relative to the top of the tree. `size` is that of a copy before it's padded, and
+// `digest` is the original's.
 pub data Sample { path: Text, size: Size, digest: [u8; 32] }
-pub data HeldBack { path: Text, finding: Finding }
+pub data HeldBack { path: Text, reason: HoldReason }
 pub data Skipped { path: Text, reason: SkipReason }
+
+pub type HoldReason = label(Finding) | unstrippable | label_once_stripped(Text)
+
+// What a deal does about the notes in its pictures.
+pub type Notes = keep | strip
 
 pub table SkipReason | message: LogLine {
   hidden             | "it's hidden"
@@ -21,14 +28,14 @@ pub data Survey {
 
 // Reads every file below `tree`. This comes before the deal, so that what's held back can't leave
 // the sets uneven. It follows no link, and fails if anything can't be read.
-pub fn survey(tree: io.Folder, labels: Labels) -> Survey {
+pub fn survey(tree: io.Folder, labels: Labels, notes: Notes) -> Survey {
   var found = Survey {}
   for entry in tree.walk(enter: path => not is_hidden(path)) {
     path = entry.name
     if is_hidden(path) {
       found.skipped.push(Skipped { path, reason: :hidden })
     } else if entry.stat.kind is :file {
-      found.add_file(path, tree.read(path), labels)
+      found.add_file(path, tree.read(path), labels, notes)
     } else if entry.stat.kind is not :folder {
       found.skipped.push(Skipped { path, reason: :special })
     }
@@ -37,12 +44,24 @@ pub fn survey(tree: io.Folder, labels: Labels) -> Survey {
   found
 }
 
-fn Survey.add_file(edit self, path: Str, contents: [u8], labels: Labels) {
-  if labels.find(contents) is some(finding) {
-    @held_back.push(HeldBack { path, finding })
-  } else {
-    @samples.push(Sample { path, size: contents.size, digest: sha256.sha256(contents) })
+fn Survey.add_file(edit self, path: Str, contents: [u8], labels: Labels, notes: Notes) {
+  if labels.find(contents) is some(finding) { return @hold_back(path, :label(finding)) }
+  var size = contents.size
+  if notes is :strip {
+    picture =
+      stripping.strip(contents, extension_of(path)) else return @hold_back(path, :unstrippable)
+    if labels.find(picture.bytes) is some(finding) {
+      return @hold_back(path, :label_once_stripped(finding.label))
+    }
+
+    size = picture.bytes.size
   }
+
+  @samples.push(Sample { path, size, digest: sha256.sha256(contents) })
+}
+
+fn Survey.hold_back(edit self, path: Str, take reason: HoldReason) {
+  @held_back.push(HeldBack { path, reason })
 }
 
 fn file_name(path: Str) -> Str { path.cut_last('/').1 else path }
@@ -57,7 +76,7 @@ pub fn shared_extension(paths: [Text], labels: Labels) -> Text? {
   if is_shared and labels.find(extension) is none { extension } else { none }
 }
 
-fn extension_of(path: Str) -> Text {
+pub fn extension_of(path: Str) -> Text {
   ending = file_name(path).cut_last('.').1 else return ""
   match ending.lower_ascii() {
     "jpeg" => ".jpg"

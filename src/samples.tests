@@ -4,7 +4,7 @@ import system { FakeDisk }
 with Fs, Disk, FileInfo, FileControl = FakeDisk.new()
 
 fn survey_tree() -> Survey {
-  survey(io.Folder.open_to_read("tree"), Labels.parse("placebo"))
+  survey(io.Folder.open_to_read("tree"), Labels.parse("placebo"), :keep)
 }
 
 test "a file is held back for a label in its bytes, and not for one in its name" {
@@ -13,7 +13,7 @@ test "a file is held back for a label in its bytes, and not for one in its name"
   expect survey_tree() == Survey {
     samples: [Sample { path: "placebo/1.jpg", size: 5, digest: sha256.sha256("clean") }],
     held_back: [
-      HeldBack { path: "active/2.jpg", finding: Finding { label: "placebo", offset: 3 } },
+      HeldBack { path: "active/2.jpg", reason: :label(Finding { label: "placebo", offset: 3 }) },
     ],
   }
 }

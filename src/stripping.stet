@@ -1,0 +1,20 @@
+// Takes the notes out of a picture, such as its date and its camera, and leaves what's needed to
+// show it.
+import ./pictures/jpeg
+import ./pictures/picture { Stripped, Unstrippable }
+import ./pictures/png
+import ./pictures/tiff
+
+// Returns none unless the file is one whole picture of the kind that its extension names.
+pub fn strip(file: [u8], extension: Str) -> Stripped? {
+  {
+    match extension {
+      ".jpg" => jpeg.strip(file)
+      ".png" => png.strip(file)
+      ".tif" => tiff.strip(file)
+      else => none
+    }
+  } catch Unstrippable(_) {
+    none
+  }
+}
