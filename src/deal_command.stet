@@ -2,6 +2,7 @@
 import cli
 import error
 import io
+import system
 import unicode
 import ./folders { Source }
 import ./labels { Labels }
@@ -13,15 +14,15 @@ import ./sets { TooFewToRepeat }
 type Reviews = Int where it >= 1
 
 pub data Options {
-  out: cli.File,  // the new folder that gets a folder for each reviewer
-  key: cli.File,  // the new file that says which sample each code stands for
-  labels: cli.File,  // a file that lists the revealing labels, one on each line
-  reviewers: Text,  // the reviewers' names, with commas between them
-  reviews: Reviews,  // how many different reviewers get each sample
+  out: cli.File,      // the new folder that gets a folder for each reviewer
+  key: cli.File,      // the new file that says which sample each code stands for
+  labels: cli.File,   // a file that lists the revealing labels, one on each line
+  reviewers: Text,    // the reviewers' names, with commas between them
+  reviews: Reviews,   // how many different reviewers get each sample
   repeats: Size = 2,  // how many samples each reviewer gets a second time
-  pad: Bool,  // refuse samples that can't be padded to one size, as pictures are by default
-  exact: Bool,  // make byte-for-byte copies, though their sizes can give the repeats away
-  strip: Bool,  // take the notes, such as dates and cameras, out of JPEG, PNG and TIFF pictures
+  pad: Bool,          // refuse samples that can't be padded to one size, as pictures are by default
+  exact: Bool,        // make byte-for-byte copies, though their sizes can give the repeats away
+  strip: Bool,        // take the notes, such as dates and cameras, out of the pictures
 }
   where are_folder_names(names_in(reviewers)),
     "a reviewer's name can't be blank, start with a dot, or have a slash or a control character",
@@ -55,7 +56,7 @@ pub fn run(tree_path: Path, options: Options) {
   check_places(tree_path, out, key_path)
   listed = read_labels(options.labels.path())
   tree = io.Folder.open_to_read(tree_path)
-  notes: Notes = if options.strip { :strip } else { :keep }
+  notes: Notes = if options.strip { :strip } else if options.exact { :keep } else { :warn }
   survey = samples.survey(tree, listed, notes)
   report_left_out(survey)
   if survey.samples.is_empty() { fail error.other("there's no sample to deal") }
@@ -68,6 +69,7 @@ pub fn run(tree_path: Path, options: Options) {
 
   extension = choose_extension(paths, listed)
   chosen = choose_padding(survey, extension, options)
+  warn_of_notes(survey.with_notes)
   source = Source {
     tree,
     samples: survey.samples,
@@ -129,6 +131,12 @@ fn explain(reason: HoldReason) -> LogLine {
     :unstrippable => "it isn't a picture that can be stripped"
     :label_once_stripped(label) => "it has {label} once stripped"
   }
+}
+
+fn warn_of_notes(count: Size) {
+  if count == 0 { return }
+  subject = system.unquoted_line(count.with_noun("sample has", "samples have"))
+  Log.line("blind: {subject} notes, such as dates, that can give clues. --strip removes them")
 }
 
 fn choose_extension(paths: [Text], listed: Labels) -> Text {

@@ -980,3 +980,37 @@ test "a sample whose notes change during a stripped deal stops it" with scenario
     }
   })
 }
+
+const notes_warning = "notes, such as dates, that can give clues. --strip removes them\n"
+
+test "a deal that's neither stripped nor exact warns of notes, and leaves them in" with scenarios {
+  with_tool(() => {
+    write_scope_tablets()
+    option = each("", "--pad", "--exact")
+    expect run_command("{tablets_deal("out", "key.csv")} {option}") == CommandResult {
+      stdout: "2 samples dealt, 0 held back, 0 skipped\n{two_dealt}",
+      stderr: if option == "--exact" { "" } else { "blind: 2 samples have {notes_warning}" },
+    }
+
+    for at, row in saved_key() {
+      original = read_file_bytes("tablets/{row.sample}") else panic("a sample is missing")
+      expect dealt_copies("out/")[at].starts_with(original)
+    }
+  })
+}
+
+test "the warning counts just the dealt samples that --strip would take a note from"
+    with scenarios {
+  with_tool(() => {
+    write_file("tablets/clean.tif", clean_tiff("abcd", [shorts(274, [each(1, 6)])]))
+    write_file("tablets/damaged.tif", scope_tiff("abcd")[..100])
+    write_file("tablets/labeled.tif", scope_tiff("abcd", description: "placebo"))
+    write_file("tablets/.hidden.tif", scope_tiff("abcd"))
+    write_file("labels.txt", "placebo\n")
+    expect run_command(tablets_deal("round1", "key1.csv")).stderr == ""
+
+    write_file("tablets/dated.tif", scope_tiff("abcd"))
+    expect run_command(tablets_deal("round2", "key2.csv")).stderr
+      == "blind: 1 sample has {notes_warning}"
+  })
+}

@@ -13,7 +13,7 @@ pub data Skipped { path: Text, reason: SkipReason }
 pub type HoldReason = label(Finding) | unstrippable | label_once_stripped(Text)
 
 // What a deal does about the notes in its pictures.
-pub type Notes = keep | strip
+pub type Notes = keep | warn | strip
 
 pub table SkipReason | message: LogLine {
   hidden             | "it's hidden"
@@ -24,6 +24,7 @@ pub data Survey {
   samples: List<Sample> = [],
   held_back: List<HeldBack> = [],
   skipped: List<Skipped> = [],
+  with_notes: Size = 0,  // how many of the samples to warn of
 }
 
 // Reads every file below `tree`. This comes before the deal, so that what's held back can't leave
@@ -55,6 +56,8 @@ fn Survey.add_file(edit self, path: Str, contents: [u8], labels: Labels, notes: 
     }
 
     size = picture.bytes.size
+  } else if notes is :warn and stripping.strip(contents, extension_of(path))?.had_notes == true {
+    @with_notes += 1
   }
 
   @samples.push(Sample { path, size, digest: sha256.sha256(contents) })
