@@ -7,6 +7,9 @@ import ./pictures/tiff
 
 // Returns none unless the file is one whole picture of the kind that its extension names.
 pub fn strip(file: [u8], extension: Str) -> Stripped? {
+  claim never panics
+  claim terminates
+
   {
     match extension {
       ".jpg" => jpeg.strip(file)
