@@ -169,6 +169,9 @@ pub fn Page.blocks(self) -> List<Span> {
   count = product(grid.blocks_per_plane, grid.planes)
   if offsets.count != count or sizes.count != count { fail Unstrippable {} }
 
+  // A block takes at least two bytes in each list. More blocks than that could fill the memory.
+  if count > @file.bytes.size / 4 { fail Unstrippable {} }
+
   var blocks = List<Span>()
   for plane in 0..grid.planes {
     row_size = @row_size(grid, u32(plane))
