@@ -35,6 +35,8 @@ pub fn orientation_field(orientation: Orientation, order: ByteOrder) -> Field {
 
 // Returns a block that has just the orientation.
 pub fn block_for(orientation: Orientation, order: ByteOrder = :big) -> List<u8> {
+  claim if succeeds { result.size == 26 }
+
   tags.write(order, [], [orientation_field(orientation, order)])
 }
 

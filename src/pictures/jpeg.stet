@@ -30,7 +30,18 @@ data Parts {
   had_notes: Bool = false,
 }
 
+// How many bytes the parts take in a file, apart from the orientation.
+spec fn Parts.size(self) -> Int {
+  (if @jfif is some(body) { 4 + body.size } else { 0 })
+    + @profile.sum(body => 4 + body.size)
+    + (if @adobe is some(body) { 4 + body.size } else { 0 })
+    + @coded.size
+}
+
 pub fn strip(file: [u8]) -> Stripped {
+  // Only the orientation's segment can grow.
+  claim if succeeds { result.bytes.size <= file.size + 64 }
+
   var coding = Coding.new()
   parts = read(file, segment => coding.add(segment.marker, segment.body))
   if not coding.is_whole() { fail Unstrippable {} }
@@ -40,14 +51,20 @@ pub fn strip(file: [u8]) -> Stripped {
 // Strips a strip, a tile or the shared tables of a JPEG-compressed TIFF, any of which is only part
 // of a picture. Returns none if it's damaged.
 pub fn strip_part(part: [u8]) -> List<u8>? {
+  claim if result is some(stripped) { stripped.size <= part.size }
+
   write(Parts { ..read(part, _ => {}), orientation: none }).bytes catch _ { none }
 }
 
 // `check` is given each of the segments that stay as they were stored.
 fn read(file: [u8], check: fn(Segment) fails Unstrippable) -> Parts {
+  claim if succeeds { result.size() + 4 <= file.size }
+
   if not file.starts_with(start_of_image) { fail Unstrippable {} }
   var parts = Parts {}, at: Size = start_of_image.size, has_scan = false
   loop {
+    invariant parts.size() + 2 <= at
+
     segment = segment_at(file, at)
     if segment.start > at { parts.had_notes = true }
     at = segment.end
@@ -121,6 +138,10 @@ fn Parts.add_header(edit self, marker: u8, body: [u8]) {
 
 // The headers go in one order, since where they were may have depended on the notes.
 fn write(parts: Parts) -> Stripped {
+  claim if succeeds {
+    result.bytes.size <= parts.size() + 4 + if parts.orientation is none { 0 } else { 64 }
+  }
+
   var out = copy start_of_image[..]
   if parts.jfif is some(body) { add_segment(edit out, jfif_marker, body) }
   if parts.orientation is some(orientation) and orientation != exif.upright {
@@ -128,9 +149,16 @@ fn write(parts: Parts) -> Stripped {
   }
 
   // Each piece of a profile has its number, from 1, and then how many there are.
-  for number in 1..=parts.profile.size {
-    start = concat([profile_prefix, [u8(number), u8(parts.profile.size)]])
-    piece = parts.profile.first_where(body => body.starts_with(start)) else fail Unstrippable {}
+  count = u8.of(parts.profile.size) else fail Unstrippable {}
+  pieces = parts.profile.sorted()
+  spec before = out.size
+  for done, piece in pieces {
+    invariant out.size == before + pieces[..done].sum(body => 4 + body.size)
+
+    if not piece.starts_with(concat([profile_prefix, [u8(done + 1), count]])) {
+      fail Unstrippable {}
+    }
+
     add_segment(edit out, profile_marker, piece)
   }
 

@@ -48,12 +48,17 @@ data Found {
 }
 
 pub fn strip(file: [u8]) -> Stripped {
+  // Only the orientation's chunk and the profile's name can grow.
+  claim if succeeds { result.bytes.size <= file.size + 64 }
+
   if not file.starts_with(signature) { fail Unstrippable {} }
   header = chunk_at(file, signature.size)
   var found = Found { color: read_header(header) }
   var out = copy file[..header.end], pixels_start = header.end
 
   while not is_pixels_at(file, pixels_start) {
+    invariant out.size <= pixels_start + if found.settings.has(:profile) { 12 } else { 0 }
+
     chunk = chunk_at(file, pixels_start)
     if setting_in(chunk) is some(setting) {
       add_chunk(edit out, chunk.name, found.keep(setting, chunk.body))

@@ -118,6 +118,10 @@ pub fn longs(tag: u16, numbers: [u32], order: ByteOrder) -> Field {
 // Returns a file with a header, then `body`, then one directory, and then its long values. The
 // fields have to be in the order of their tags.
 pub fn write(order: ByteOrder, body: [u8], fields: [Field]) -> List<u8> {
+  claim if succeeds and fields.all(field => field.bytes.size <= field_size) {
+    result.size == header_size + body.size.round_up(2) + 2 + entry_size * fields.size + 4
+  }
+
   count = u16.of(fields.size) else fail Unstrippable {}
   directory = header_size + body.size.round_up(2)
   values_start = directory + 2 + entry_size * Int(count) + 4
@@ -128,7 +132,10 @@ pub fn write(order: ByteOrder, body: [u8], fields: [Field]) -> List<u8> {
   out.extend(body)
   out.grow_to(directory, 0)
   out.extend(short_bytes(count, order))
-  for field in fields {
+  for done, field in fields {
+    invariant out.size == directory + 2 + entry_size * done
+    invariant values.is_empty() or fields.any(other => other.bytes.size > field_size)
+
     out.extend(short_bytes(field.tag, order))
     out.extend(short_bytes(field.type_code, order))
     out.extend(long_bytes(field.count, order))

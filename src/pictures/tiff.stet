@@ -32,8 +32,12 @@ pub fn strip(bytes: [u8]) -> Stripped {
 
 // Blank tiles often share their bytes, and they still do in the new file.
 fn gather(page: Page) -> Pixels {
+  claim if succeeds { result.bytes.size <= page.file.bytes.size }
+
   var pixels = Pixels {}, room = page.file.bytes.size
   for block in page.blocks() {
+    invariant pixels.bytes.size + room <= page.file.bytes.size
+
     if pixels.moved.get(block) is some(place) {
       pixels.blocks.push(place)
       continue
