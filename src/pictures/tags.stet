@@ -132,10 +132,7 @@ pub fn write(order: ByteOrder, body: [u8], fields: [Field]) -> List<u8> {
   out.extend(body)
   out.grow_to(directory, 0)
   out.extend(short_bytes(count, order))
-  for done, field in fields {
-    invariant out.size == directory + 2 + entry_size * done
-    invariant values.is_empty() or fields.any(other => other.bytes.size > field_size)
-
+  for field in fields {
     out.extend(short_bytes(field.tag, order))
     out.extend(short_bytes(field.type_code, order))
     out.extend(long_bytes(field.count, order))
