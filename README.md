@@ -15,20 +15,32 @@ tablets/active/1.jpg, tablets/placebo/1.jpg and so on:
 
     printf 'placebo\nFormula-A\n' > labels.txt
     blind deal tablets --out round1 --key key.csv --labels labels.txt \
-      --reviewers ann,bob,cy --reviews 2 --repeats 1
+      --reviewers ann,bob,cy --reviews 2 --repeats 1 --strip
 
 That gives each sample to two of the three reviewers, and each reviewer one repeat. It lists every
-file that it held back for containing a label, or skipped. Hand round1/ann to Ann, and keep key.csv
-to yourself. Her folder has copies such as KMSLZTSN.jpg, and a grades.csv to fill in.
+file that it held back or skipped. Hand round1/ann to Ann, and keep key.csv to yourself. Her folder
+has copies such as KMSLZTSN.jpg, and a grades.csv to fill in.
 
+- **`--strip` takes the notes out of JPEG, PNG and TIFF pictures:** dates, cameras, the rest of Exif,
+  XMP, comments, thumbnails and anything else that isn't needed to show them. Pixel data is copied as
+  it's stored. Without `--strip` the notes stay, and the deal warns of them unless it's `--exact`. The
+  two can't be given together.
+- **The dimensions, resolution, orientation, compression settings and color profile stay,** and can
+  tell two cameras apart. A profile stays whole, with its own name and date. So photograph every
+  formula with the same camera and settings.
+- **Damage inside the pixel data isn't noticed,** and nor is text that's hidden there. But `--strip`
+  holds back a file that isn't one whole picture of the kind that its extension names, such as a
+  Thumbs.db, a file that's cut short, an animated PNG, a BigTIFF or a TIFF with several pages.
+- **A label holds a file back,** even if it's in a note that would be stripped, or only appears once
+  the notes are out.
 - **Keep each formula in one folder,** as in placebo/batch1 and not batch1/placebo. Every folder is
   shared evenly, but a reviewer's total from several folders of the same name is left to chance.
 - **Pictures are padded,** if they're all JPEG, all PNG or all TIFF. Filler after each one makes the
-  copies one size, with different checksums. Other samples are copied byte for byte, with a warning
-  that their sizes can give repeats away. `--pad` refuses those instead, and `--exact` copies any
-  samples byte for byte, with no warning.
-- **Every padded copy is a quarter larger than the largest sample,** plus 4,096 bytes. So one huge
-  picture among many small ones makes a huge deal. Deal it separately.
+  copies one size, with different checksums. Other samples, and a mix of kinds, aren't padded, with a
+  warning that their sizes can give repeats away. `--pad` refuses those instead, and `--exact` copies
+  any samples byte for byte, with no warning.
+- **Every padded copy is a quarter larger than the largest sample,** once that's stripped, plus 4,096
+  bytes. So one huge picture among many small ones makes a huge deal. Deal it separately.
 - **A padded folder can be zipped,** if its pictures compress by a tenth at most. How far each copy
   compresses is random, so the zip's listing pairs repeats little more often than chance, and a larger
   sample doesn't mean a larger zipped copy. A picture that compresses by more bytes does still tend to
@@ -36,9 +48,9 @@ to yourself. Her folder has copies such as KMSLZTSN.jpg, and a grades.csv to fil
   so pack those with `zip -r -0` or with tar.
 - **Padding doesn't stop a reviewer who compares contents.** A repeat begins with the same bytes as its
   first showing, and has the same pixels.
-- **What's in a picture isn't changed.** The search reads the bytes as they're stored, so it doesn't
-  see a label that's photographed, is in compressed notes, or has an unusual mix of capitals outside
-  ASCII. A camera's own notes, such as when the picture was taken, stay. Strip those first.
+- **The search for labels reads the bytes as they're stored.** So it doesn't see a label that's
+  photographed, is in compressed notes or a compressed profile, or has an unusual mix of capitals
+  outside ASCII.
 - **Keep `--key` and `--out` out of reviewers' folders.** A deal refuses either one at any depth in a
   folder that directly holds both a grades.csv and a file that's named like a copy. The top of an
   earlier deal, such as round1, is allowed. The rule can't recognize a folder that can't be listed, or
@@ -78,14 +90,19 @@ Proved of what's done on the disk:
   largest by no more than a quarter plus 4,096 bytes.
 - The only tree that's ever removed is `.unfinished`, from the very folder that the deal opened.
 
+Proved of stripping, for any file at all:
+- It never panics, and always ends. That doesn't limit its time or its memory, which are measured below.
+- A JPEG or a PNG grows by 64 bytes at most. The pixel data that's gathered from a TIFF is never more
+  than the whole file.
+
 Proved of the grades:
 - Matching grades with the key puts each against its own code, and neither drops nor invents one. It
   refuses just a code that's unknown, is in the key twice, or has two grades.
 
 Checked as it runs, with a proof that the check is always made:
-- The bytes of each copy, with its filler, are searched for labels again, and those before the filler
-  are compared with the checksum that its sample had when it was first searched. A label or a
-  difference stops the deal.
+- The bytes of each copy, with its filler, are searched for labels again. Those before the filler are
+  its sample's, or with `--strip` what stripping makes of them, and the sample is compared with the
+  checksum that it had when it was first searched. A label or a difference stops the deal.
 - Once all the sets are written, and before the key is saved, the key's path mustn't lead into
   `--out`, and neither may be in a reviewer's folder. Someone who changes a link in the instant between
   the two could still get past that. Recognizing a reviewer's folder is only tested.
@@ -98,6 +115,11 @@ Only tested:
   its own reviewer's folder, and that the saved key has all the rows.
 - That the search finds each spelling of a label that NOTES.md lists, and that a labeled file is held
   back and doesn't stop the deal.
+- What stripping keeps, drops and refuses. That takes in that pictures which differ only in their notes
+  are stripped to the same bytes, and that the pixel data, colors and orientation stay. The tests
+  compare bytes, and decode no pixels.
+- That a deal warns of notes, and that large files which are built to waste time are stripped or
+  refused quickly.
 - That codes, orders and the choice of repeats are random, and that no reviewer is favored for any
   sample. The proofs are about plans that are returned, and don't show that drawing them ends or that
   nothing panics.
@@ -110,4 +132,5 @@ Only tested:
 - Reading the key and the sheets, comparing the repeats, and printing the results.
 
 Samples are read into memory one at a time. Dealing 2 GB of photographs to three reviewers each took
-about 20 seconds, or 11 with `--exact`, and 100,000 small files about 15.
+about 26 seconds, 31 with `--strip` or 17 with `--exact`, and 100,000 small files about 10. Stripping a
+photograph took about three times its size in memory, and the worst file that was tried took ten.
