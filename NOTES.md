@@ -65,7 +65,8 @@
   repeated, is the wrong size or follows the pixels, or if any chunk interrupts the pixels.
 - A TIFF's thumbnail is a directory that's marked as reduced, or is in Exif's form, wherever it is. A
   TIFF is held back if it's a camera's raw data, if a tag that would stay is repeated or has the wrong
-  type or too many values, or if something that would stay overlaps another part.
+  type or too many values, or if something that would stay overlaps another part of the page. Its Exif
+  and GPS directories are dropped unread, so damage that's only in those doesn't hold it back.
 - In a TIFF, what follows the last row of an uncompressed strip or tile is a note, unless its colors are
   subsampled. So are the notes in JPEG-compressed strips, tiles and tables.
 - A code is eight consonants, and no two copies in a deal share one, even for different reviewers.
