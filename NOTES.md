@@ -1,12 +1,12 @@
 # Notes
 
 ## Open questions
-- **Should `--strip` look inside compressed pixel data and color profiles?** It doesn't, since the
-  ticket has them copied as they're stored. So text that a program left after the end of the compressed
-  pixels, but within their stated length, stays. So do a profile's own name, maker and date.
-- **Should a color space or an orientation stay if only a note gives it?** It doesn't, since XMP and the
-  rest of Exif go. Some cameras mark Adobe RGB only in Exif, with no profile, and a viewer that heeds
-  that mark will show the copy in duller colors. The same goes for an orientation that's only in XMP.
+- **May the instructions have a listed label?** They may not, since rule 2 covers any file. So a scale
+  that says "some of these tablets are a placebo" fails the deal if `placebo` is listed, and has to be
+  reworded.
+- **May the instructions be kept in the labeled tree?** They may not, since every file there is a sample,
+  and one that went to every reviewer under its own name would break rules 1 and 3. Leaving it out of
+  the samples instead would let a slip in the path take a photograph out of the study.
 
 ## Rules that must always hold
 1. Each sample goes to exactly the requested number of different reviewers.
@@ -21,17 +21,19 @@
 8. No key or new deal is ever left in a reviewer's folder, whichever deal made that folder.
 9. Unless the deal was given `--exact` or warned of sizes, no copy's size or checksum pairs it with its
    repeat.
-10. With `--strip`, no note reaches a reviewer: two pictures that differ only in their notes are
-    stripped to the same bytes.
+10. With `--strip`, no sample's note reaches a reviewer: two pictures that differ only in their notes
+    are stripped to the same bytes.
 11. A stripped copy shows the same pixels as its sample, in the same colors and the same way up.
 12. No file, however damaged, makes the stripping crash, hang or fill the memory.
+13. When a deal with `--instructions` succeeds, every reviewer has the same, complete instructions.
+14. The instructions never take the place of a copy or a sheet.
 
 ## Other rules
 - Every regular file in the tree is a sample, even an empty one or one with the same bytes as another,
   but with `--strip` it has to be one whole picture of the kind that its extension names. Hidden files
   and folders, links, pipes and devices are skipped. A file that can't be read stops the deal, and so
   does having no sample left.
-- Only a file's bytes are searched, since its name is expected to be labeled. A label matches inside a
+- Only a sample's bytes are searched, since its name is expected to be labeled. A label matches inside a
   longer word, in UTF-8, UTF-16, Latin-1 or Windows-1252, and in any case. Outside ASCII, that means
   as it's listed, all lower, all upper, or with a capital on its first word or on each, with its
   accents composed or not. It also matches as XMP escapes it, as in `R&amp;D`, and as it looks in the
@@ -69,6 +71,14 @@
   and GPS directories are dropped unread, so damage that's only in those doesn't hold it back.
 - In a TIFF, what follows the last row of an uncompressed strip or tile is a note, unless its colors are
   subsampled. So are the notes in JPEG-compressed strips, tiles and tables.
+- The instructions are read once, before anything is printed, so a later change reaches no reviewer. They
+  may be empty or hidden. A link to them is followed, and they get the link's name.
+- The instructions' name could be taken for a copy's if what's before its first dot is a code in any
+  case, whatever the extension. As with reviewers' names, spaces around it don't make it differ.
+- Instructions are refused if their name or their bytes have a label, if they're anywhere in the labeled
+  tree once links are followed, or if they have the same bytes as a sample that's dealt.
+- Instructions are refused as a key if their first line has the columns `code`, `reviewer`, `sample` and
+  `repeat_of`, as the results of `unblind` also do. A key in another form, such as a PDF, isn't recognized.
 - A code is eight consonants, and no two copies in a deal share one, even for different reviewers.
 - Each reviewer gets two repeats unless `--repeats` says otherwise. They're of different samples,
   chosen at random, and don't count toward `--reviews` or the balance. A deal is refused if a reviewer
@@ -76,8 +86,8 @@
 - A repeat is never next to its first showing in the order of the codes, unless the reviewer has just
   one sample.
 - Reviewers' names have to differ by more than case, and be usable as folder names that aren't hidden.
-- Copies have mode 444, sheets 644 and reviewers' folders 755, whatever the umask, and all are dated
-  2000-01-01 UTC. `--out` itself and the key are private to whoever dealt them.
+- Copies and instructions have mode 444, sheets 644 and reviewers' folders 755, whatever the umask, and
+  all are dated 2000-01-01 UTC. `--out` itself and the key are private to whoever dealt them.
 - `--out` and `--key` have to be new, in folders that exist and outside the labeled tree, and the key
   can't be in `--out`. Links are followed to decide that. One that leads into `--out` only once the
   deal has made it is noticed after the copying, and the copies are then removed.
