@@ -28,6 +28,9 @@ has copies such as KMSLZTSN.jpg, and a grades.csv to fill in.
 - **The dimensions, resolution, orientation, compression settings and color profile stay,** and can
   tell two cameras apart. A profile stays whole, with its own name and date. So photograph every
   formula with the same camera and settings.
+- **A color space that only Exif gives is lost,** and so is an orientation that only XMP gives. Some
+  cameras mark Adobe RGB in Exif with no profile, and a viewer that heeds that mark shows the stripped
+  copy in duller colors. One that heeds XMP may show it another way up.
 - **Damage inside the pixel data isn't noticed,** and nor is text that's hidden there. But `--strip`
   holds back a file that isn't one whole picture of the kind that its extension names, such as a
   Thumbs.db, a file that's cut short, an animated PNG, a BigTIFF or a TIFF with several pages.
