@@ -5,6 +5,7 @@ import io
 import system
 import unicode
 import ./folders { Source }
+import ./instructions
 import ./labels { Labels }
 import ./padding { Padding }
 import ./samples { HoldReason, Notes, Survey }
@@ -14,15 +15,16 @@ import ./sets { TooFewToRepeat }
 type Reviews = Int where it >= 1
 
 pub data Options {
-  out: cli.File,      // the new folder that gets a folder for each reviewer
-  key: cli.File,      // the new file that says which sample each code stands for
-  labels: cli.File,   // a file that lists the revealing labels, one on each line
-  reviewers: Text,    // the reviewers' names, with commas between them
-  reviews: Reviews,   // how many different reviewers get each sample
+  out: cli.File,  // the new folder that gets a folder for each reviewer
+  key: cli.File,  // the new file that says which sample each code stands for
+  labels: cli.File,  // a file that lists the revealing labels, one on each line
+  reviewers: Text,  // the reviewers' names, with commas between them
+  reviews: Reviews,  // how many different reviewers get each sample
   repeats: Size = 2,  // how many samples each reviewer gets a second time
-  pad: Bool,          // refuse samples that can't be padded to one size, as pictures are by default
-  exact: Bool,        // make byte-for-byte copies, though their sizes can give the repeats away
-  strip: Bool,        // take the notes, such as dates and cameras, out of the pictures
+  pad: Bool,  // refuse samples that can't be padded to one size, as pictures are by default
+  exact: Bool,  // make byte-for-byte copies, though their sizes can give the repeats away
+  strip: Bool,  // take the notes, such as dates and cameras, out of the pictures
+  instructions: cli.File?,  // a file, such as a grading scale, that every reviewer also gets
 }
   where are_folder_names(names_in(reviewers)),
     "a reviewer's name can't be blank, start with a dot, or have a slash or a control character",
@@ -36,6 +38,7 @@ pub Options is cli.Cli {
   key as "--key FILE"
   labels as "--labels FILE"
   reviewers as "--reviewers NAMES"
+  instructions as "--instructions FILE"
 }
 
 fn names_in(list: Str) -> List<Text> { list.split(',').map(name => Text(unicode.trim(name))) }
@@ -58,6 +61,7 @@ pub fn run(tree_path: Path, options: Options) {
   tree = io.Folder.open_to_read(tree_path)
   notes: Notes = if options.strip { :strip } else if options.exact { :keep } else { :warn }
   survey = samples.survey(tree, listed, notes)
+  given = options.instructions.map(file => instructions.read(file.path()))
   report_left_out(survey)
   if survey.samples.is_empty() { fail error.other("there's no sample to deal") }
 
@@ -77,6 +81,7 @@ pub fn run(tree_path: Path, options: Options) {
     extension,
     notes,
     padding: chosen,
+    instructions: given,
   }
 
   saving.save_deal(out, key_path, names, planned, source)
@@ -87,6 +92,10 @@ pub fn run(tree_path: Path, options: Options) {
   )
   for reviewer, name in names {
     Console.print("{name}: {planned[reviewer].size.with_noun("copy", "copies")}")
+  }
+
+  if source.instructions is some(shared) {
+    Console.line("each folder also has {system.unquoted_line(shared.name)}")
   }
 }
 

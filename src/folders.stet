@@ -5,6 +5,7 @@ import io
 import sha256
 import system
 import tasks
+import ./instructions { Instructions }
 import ./labels { Labels }
 import ./padding { Padding }
 import ./samples { Notes, Sample }
@@ -15,12 +16,13 @@ const sheet_name = "grades.csv"
 
 const copy_mode = 0o444
 const sheet_mode = 0o644
+const instructions_mode = 0o444
 const folder_mode = 0o755
 
 // The start of 2000 in UTC. Zip files and FAT disks can't hold a time before 1980.
 const even_time_seconds = 946_684_800
 
-// All that the copies are made from.
+// All that the folders are made from.
 pub data Source {
   tree: io.Folder,
   samples: List<Sample>,
@@ -28,9 +30,11 @@ pub data Source {
   extension: Text,
   notes: Notes,
   padding: Padding?,
+  instructions: Instructions?,
 }
 
-// Fills an empty folder with the set's copies and a sheet for their grades, and makes it durable.
+// Fills an empty folder with the set's copies, a sheet for their grades and any instructions, and
+// makes it durable.
 //
 // A file's inode number, its place on the disk, and its birth and change times can't be set. So
 // each pass goes in the order of the codes, which is random and which the reviewer knows anyway.
@@ -40,7 +44,7 @@ pub fn write_set(folder: io.Folder, set: ReviewSet, source: Source) {
   // The very bytes that are written have been searched, with their filler, whatever happened since
   // the survey.
   claim before write_copy(_, _, contents) { Labels.find(source.labels, contents) returned none }
-  claim never uses Fs.write except [write_copy, write_sheet]
+  claim never uses Fs.write except [write_copy, write_sheet, write_instructions]
 
   // Each copy gets the bytes that the survey recorded for its code's sample, and none is left out.
   claim before write_copy(_, name, contents) {
@@ -67,6 +71,11 @@ pub fn write_set(folder: io.Folder, set: ReviewSet, source: Source) {
 
   write_sheet(folder, set)
   even_out(folder, sheet_name, sheet_mode)
+  if source.instructions is some(given) {
+    write_instructions(folder, given)
+    even_out(folder, given.name, instructions_mode)
+  }
+
   folder.sync_tree()
 
   // This comes last because the sync lists the folder, which moves its access time.
@@ -155,5 +164,12 @@ fn write_copy(folder: io.Folder, name: Str, contents: [u8]) {
 fn write_sheet(folder: io.Folder, set: ReviewSet) {
   file = folder.create_new(sheet_name, replacing: none, mode: 0o600)
   file.add("code,grade\n" + set.map(shown => "{shown.code},\n").join(""))
+  file.close()
+}
+
+// This fails if the name is taken, even on a disk that treats two spellings as one name.
+fn write_instructions(folder: io.Folder, given: Instructions) {
+  file = folder.create_new(given.name, replacing: none, mode: 0o600)
+  file.add(given.contents)
   file.close()
 }

@@ -12,6 +12,7 @@ fn source_of(surveyed: Str) -> Source {
     extension: ".jpg",
     notes: :keep,
     padding: none,
+    instructions: none,
   }
 }
 

@@ -1014,3 +1014,119 @@ test "the warning counts just the dealt samples that --strip would take a note f
       == "blind: 1 sample has {notes_warning}"
   })
 }
+
+const scale = "chipped\ncracked\n"
+
+// Expects a folder with just the copies that the key gives this reviewer, a sheet of them, and the
+// instructions.
+fn expect_instructed(reviewer: Str, name: Str, contents: [u8], extension: Str = ".jpg") {
+  codes = saved_key().filter(row => row.reviewer == reviewer).map(row => row.code)
+  names = codes.map(code => code + extension) + [Text("grades.csv"), Text(name)]
+  folder = "out/{reviewer}/"
+  expect files_below(folder) == names.map(file => folder + file).sorted()
+  expect read_file_bytes(folder + name) == copy contents
+  expect read_file("{folder}grades.csv") == "code,grade\n" + codes.map(code => "{code},\n").join("")
+}
+
+// The usual deal holds a file back, so it has something to print before it copies.
+fn expect_unusable(path: Str, reason: Str) {
+  before = files_below("")
+  run = run_command("{usual_deal} --instructions '{path}'")
+  expect run.exit_code == 1 and run.stdout == ""
+  expect run.stderr.contains(path) and run.stderr.contains(reason)
+  expect files_below("") == before and not has_folder("out")
+}
+
+test "each reviewer gets the instructions, beside just the copies and the sheet" with scenarios {
+  with_tool(() => {
+    write_tablets(".jpg")
+    write_file("docs/scale.txt", scale)
+    deal = tablets_deal("out", "key.csv").replace("--repeats 0", "--repeats 1")
+    expect run_command("{deal} --instructions docs/scale.txt") == CommandResult {
+      stdout: "2 samples dealt, 0 held back, 0 skipped\nann: 2 copies\nbob: 2 copies\n"
+        + "each folder also has scale.txt\n",
+    }
+
+    for reviewer in ["ann", "bob"] { expect_instructed(reviewer, "scale.txt", scale) }
+
+    write_file("later/1.jpg", "a cracked one")
+    write_file("later/2.jpg", "a whole one")
+    later = "deal later --out round2 --key key2.csv --labels out/bob/scale.txt --reviewers cy "
+      + "--reviews 1 --repeats 0"
+    expect run_command(later) == CommandResult {
+      stdout: "held back 1.jpg: it has cracked at byte 2\n"
+        + "1 sample dealt, 1 held back, 0 skipped\ncy: 1 copy\n",
+    }
+  })
+}
+
+test "the instructions aren't stripped or padded, and have no say in the copies" with scenarios {
+  with_tool(() => {
+    write_scope_tablets()
+    write_file("tablets/Thumbs.db", "x")
+    (name, contents) = each(
+      ("How-to-grade.TXT", concat(["Grade each tablet from 1 (whole) to 4 (broken).\n"])),
+      ("chart.tif", scope_tiff("wxyz", description: "A chart. ".repeat(1000))),
+    )
+    write_file(name, contents)
+    deal = strip_deal("--reviewers ann,bob --reviews 2 --repeats 1")
+    expect run_command("{deal} --pad --instructions {name}") == CommandResult {
+      stdout: "held back Thumbs.db: {unstrippable}\n2 samples dealt, 1 held back, 0 skipped\n"
+        + "ann: 3 copies\nbob: 3 copies\neach folder also has {name}\n",
+    }
+
+    expect_stripped()
+    for reviewer in ["ann", "bob"] { expect_instructed(reviewer, name, contents, ".tif") }
+  })
+}
+
+test "an exact deal has the instructions too" with scenarios {
+  with_tool(() => {
+    write_tablets(".jpg")
+    write_file("tablets/.DS_Store", "x")
+    write_file("docs/scale.txt", scale)
+    deal = tablets_deal("out", "key.csv", "ann")
+    expect run_command("{deal} --exact --instructions docs/scale.txt") == CommandResult {
+      stdout: "skipped .DS_Store: it's hidden\n2 samples dealt, 0 held back, 1 skipped\n"
+        + "ann: 2 copies\neach folder also has scale.txt\n",
+    }
+
+    expect_instructed("ann", "scale.txt", scale)
+  })
+}
+
+test "a reviewer with no copies gets the instructions, whose notes bring no warning"
+    with scenarios {
+  with_tool(() => {
+    write_tablets(".jpg")
+    write_file("chart.tif", scope_tiff("wxyz"))
+    run = run_command("{tablets_deal("out", "key.csv", "ann,bob,cy")} --instructions chart.tif")
+    expect run.exit_code == 0 and run.stderr == "" and run.stdout.contains(": 0 copies")
+    for reviewer in ["ann", "bob", "cy"] {
+      expect_instructed(reviewer, "chart.tif", scope_tiff("wxyz"))
+    }
+  })
+}
+
+test "the instructions keep the name that they're given by, and may be empty" with scenarios {
+  with_tool(() => {
+    name = each("README", ".scale", "Échelle de 1 à 4.pdf", "grades.csv.txt", "KMSLZTSNS.jpg")
+    contents = each("", scale)
+    write_file("docs/third-draft", contents)
+    make_link("third-draft", "docs/{name}")
+    run = run_command("{small_deal} --instructions 'docs/{name}'")
+    expect run.exit_code == 0 and run.stdout.ends_with("\neach folder also has {name}\n")
+    for reviewer in ["ann", "bob"] { expect_instructed(reviewer, name, contents) }
+  })
+}
+
+test "instructions that can't be read are refused before anything is printed" with scenarios {
+  with_tool(() => {
+    write_file("docs/scale.txt", scale)
+    make_link("nowhere", "broken.txt")
+    for path in ["missing.txt", "broken.txt"] { expect_unusable(path, "no such file") }
+    for path in ["docs", "docs/", "docs/.."] { expect_unusable(path, "it isn't a regular file") }
+    set_mode("docs/scale.txt", 0o200)
+    expect_unusable("docs/scale.txt", "denied")
+  })
+}
