@@ -12,7 +12,7 @@ import ./samples { Notes, Sample }
 import ./sets { ReviewSet }
 import ./stripping
 
-const sheet_name = "grades.csv"
+pub const sheet_name = "grades.csv"
 
 const copy_mode = 0o444
 const sheet_mode = 0o644
@@ -88,11 +88,13 @@ pub fn write_set(folder: io.Folder, set: ReviewSet, source: Source) {
 pub fn holds_set(path: Path) -> Bool {
   {
     if not has_file(path, sheet_name) { return false }
-    io.list_names(path).any(name => sets.is_code(name.cut('.').0) and has_file(path, name))
+    io.list_names(path).any(name => is_copy_name(name) and has_file(path, name))
   } catch _ {
     false
   }
 }
+
+pub fn is_copy_name(name: Str) -> Bool { sets.is_code(name.cut('.').0) }
 
 fn has_file(folder: Path, name: Str) -> Bool {
   io.stat_no_follow("{folder}/{name}") is some(found) and found.kind is not :folder

@@ -98,6 +98,15 @@ test "copies are filled in the order of their codes, whatever their samples' ord
   expect Disk.write_at.calls.flat_map(call => call.args.data).starts_with("1210")
 }
 
+// The instructions' name is checked as they're read, but B isn't a real code.
+test "instructions don't replace a copy that has their name" {
+  Fs.write_file("tree/1.jpg", "picture 1")
+  Fs.write_file("docs/B.jpg", "a scale")
+  source = Source { ..source_of("picture 1"), instructions: instructions.read("docs/B.jpg") }
+  expect write_one_copy(source) fails io.Error { reason: :exists, .. }
+  expect io.read_text("ann/B.jpg") == "picture 1"
+}
+
 test "the even times and modes outlast a power cut" {
   Fs.write_file("tree/1.jpg", "picture 1")
   write_one_copy(source_of("picture 1"))

@@ -1130,3 +1130,17 @@ test "instructions that can't be read are refused before anything is printed" wi
     expect_unusable("docs/scale.txt", "denied")
   })
 }
+
+test "the instructions can't be named like the sheet or a copy" with scenarios {
+  with_tool(() => {
+    for name in ["grades.csv", "Grades.CSV", "GRADES.CSV", "grades.csv ", "gradeſ.csv"] {
+      write_file("docs/{name}", scale)
+      expect_unusable("docs/{name}", "it has the sheet's name")
+    }
+
+    for name in ["KMSLZTSN.txt", "KMSLZTSN.jpg", "KMSLZTSN", "KMSLZTSN.tar.gz", "kmslztsn.JPG"] {
+      write_file("docs/{name}", scale)
+      expect_unusable("docs/{name}", "its name could be taken for a copy's")
+    }
+  })
+}
