@@ -1144,3 +1144,20 @@ test "the instructions can't be named like the sheet or a copy" with scenarios {
     }
   })
 }
+
+test "instructions with a label reach no reviewer" with scenarios {
+  with_tool(() => {
+    write_file("scale.txt", "The Placebo often chips.")
+    expect_unusable("scale.txt", "it has placebo at byte 4")
+    write_file("wide.txt", "p\0l\0a\0c\0e\0b\0o\0")
+    expect_unusable("wide.txt", "it has placebo at byte 0")
+    expect_unusable("labels", "it has placebo at byte 0")
+    write_file("PLACEBO-scale.txt", scale)
+    expect_unusable("PLACEBO-scale.txt", "its name has placebo")
+
+    // No reviewer sees the name of the folder that they came from.
+    write_file("placebo-study/scale.txt", scale)
+    expect run_command("{small_deal} --instructions placebo-study/scale.txt").exit_code == 0
+    expect_instructed("ann", "scale.txt", scale)
+  })
+}
