@@ -61,7 +61,9 @@ pub fn run(tree_path: Path, options: Options) {
   tree = io.Folder.open_to_read(tree_path)
   notes: Notes = if options.strip { :strip } else if options.exact { :keep } else { :warn }
   survey = samples.survey(tree, listed, notes)
-  given = options.instructions.map(file => instructions.read(file.path(), listed))
+  given = options.instructions.map(
+    file => instructions.read(file.path(), tree_path, listed, survey.samples)
+  )
   report_left_out(survey)
   if survey.samples.is_empty() { fail error.other("there's no sample to deal") }
 

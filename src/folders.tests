@@ -102,7 +102,7 @@ test "copies are filled in the order of their codes, whatever their samples' ord
 test "instructions don't replace a copy that has their name" {
   Fs.write_file("tree/1.jpg", "picture 1")
   Fs.write_file("docs/B.jpg", "a scale")
-  given = instructions.read("docs/B.jpg", Labels.parse("placebo"))
+  given = instructions.read("docs/B.jpg", "tree", Labels.parse("placebo"), [])
   source = Source { ..source_of("picture 1"), instructions: given }
   expect write_one_copy(source) fails io.Error { reason: :exists, .. }
   expect io.read_text("ann/B.jpg") == "picture 1"

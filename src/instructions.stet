@@ -2,21 +2,24 @@
 // bytes.
 import error
 import io
+import sha256
 import unicode
 import ./folders
 import ./labels { Labels }
+import ./samples { Sample }
 
 pub type Instructions { pub readonly name: Text, pub readonly contents: List<u8> }
 
 // Reads the file just once, so that every reviewer gets the same bytes whatever happens to it
 // later.
-pub fn read(path: Path, labels: Labels) -> Instructions {
+pub fn read(path: Path, tree: Path, labels: Labels, samples: [Sample]) -> Instructions {
   file = io.open(path)
   if file.stat().kind is not :file { fail unusable(path, "it isn't a regular file") }
+  if io.is_within(path, tree) { fail unusable(path, "it's inside the labeled tree") }
   name = path.display().cut_last('/').1 else path.display()
   check_name(path, name, labels)
   contents = file.read_all()
-  check_contents(path, contents, labels)
+  check_contents(path, contents, labels, samples)
   Instructions { name, contents }
 }
 
@@ -31,9 +34,15 @@ fn check_name(path: Path, name: Str, labels: Labels) {
   if labels.find(name) is some(finding) { fail unusable(path, "its name has {finding.label}") }
 }
 
-fn check_contents(path: Path, contents: [u8], labels: Labels) {
+fn check_contents(path: Path, contents: [u8], labels: Labels, samples: [Sample]) {
   if labels.find(contents) is some(finding) {
     fail unusable(path, "it has {finding.label} at byte {finding.offset}")
+  }
+
+  // A sample can have another name outside the tree.
+  digest = sha256.sha256(contents)
+  if samples.first_where(sample => sample.digest == digest) is some(same) {
+    fail unusable(path, "it has the same bytes as the sample {same.path}")
   }
 }
 

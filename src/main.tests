@@ -1161,3 +1161,18 @@ test "instructions with a label reach no reviewer" with scenarios {
     expect_instructed("ann", "scale.txt", scale)
   })
 }
+
+test "a sample can't reach every reviewer as the instructions" with scenarios {
+  with_tool(() => {
+    write_file("in/scale.txt", scale)
+    write_file("in/.notes", "b is the dummy")
+    make_link("in/a", "inner")
+    make_link("in/a/1.jpg", "linked.jpg")
+    for path in ["in/a/1.jpg", "in/scale.txt", "in/.notes", "inner/1.jpg", "linked.jpg"] {
+      expect_unusable(path, "it's inside the labeled tree")
+    }
+
+    write_file("example.jpg", "picture in/a/2.jpg")
+    expect_unusable("example.jpg", "it has the same bytes as the sample a/2.jpg")
+  })
+}
