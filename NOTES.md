@@ -77,7 +77,7 @@
   case, whatever the extension. As with reviewers' names, spaces around it don't make it differ.
 - Instructions are refused if their name or their bytes have a label, if they're anywhere in the labeled
   tree once links are followed, or if they have the same bytes as a sample that's dealt.
-- Instructions are refused as a key if their first line has the columns `code`, `reviewer`, `sample` and
+- Instructions are refused as a key if their first line names the columns `code`, `reviewer`, `sample` and
   `repeat_of`, as the results of `unblind` also do. A key in another form, such as a PDF, isn't recognized.
 - A code is eight consonants, and no two copies in a deal share one, even for different reviewers.
 - Each reviewer gets two repeats unless `--repeats` says otherwise. They're of different samples,

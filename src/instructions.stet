@@ -5,6 +5,7 @@ import io
 import sha256
 import unicode
 import ./folders
+import ./key
 import ./labels { Labels }
 import ./samples { Sample }
 
@@ -35,6 +36,7 @@ fn check_name(path: Path, name: Str, labels: Labels) {
 }
 
 fn check_contents(path: Path, contents: [u8], labels: Labels, samples: [Sample]) {
+  if key.is_like_key(contents) { fail unusable(path, "it's a key, or has a key's columns") }
   if labels.find(contents) is some(finding) {
     fail unusable(path, "it has {finding.label} at byte {finding.offset}")
   }

@@ -67,3 +67,10 @@ pub fn encode(rows: [Row]) -> Text {
 }
 
 pub fn decode(text: Str) -> List<Row> { csv.decode<Row>(text, ',') }
+
+// Whether the first line names the columns that give the codes away. That goes for the results of
+// `unblind` too, and for a key that a spreadsheet has saved with other separators or quotes.
+pub fn is_like_key(contents: [u8]) -> Bool {
+  header = contents.trim_start().cut('\n').0
+  ["code", "reviewer", "sample", "repeat_of"].all(column => header.contains(column))
+}

@@ -20,3 +20,13 @@ test "any name reads back from the key as it was" (reviewer: Text, path: Text) {
   rows = rows_for(reviewer, set_of([("B", 0), ("C", 0)]), [sample_at(path)])
   expect decode(encode(rows)) == rows
 }
+
+test "a key is recognized by its columns" (reviewer: Text, path: Text) {
+  saved = encode(rows_for(reviewer, set_of([("B", 0)]), [sample_at(path)]))
+  expect is_like_key(saved)
+  expect is_like_key("\u{feff}" + saved.replace(",", ";").replace("\n", "\r\n"))
+}
+
+expect not is_like_key("")
+expect not is_like_key("code,grade\nKMSLZTSN,2\n")
+expect not is_like_key("Each reviewer grades each sample, and writes that beside its code.\n")

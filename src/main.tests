@@ -1176,3 +1176,12 @@ test "a sample can't reach every reviewer as the instructions" with scenarios {
     expect_unusable("example.jpg", "it has the same bytes as the sample a/2.jpg")
   })
 }
+
+test "an earlier deal's key or results can't be the instructions" with scenarios {
+  with_tool(() => {
+    earlier = usual_deal.replace("--out out --key key.csv", "--out round1 --key key1.csv")
+    expect run_command(earlier).exit_code == 0
+    write_file("results.csv", run_command("unblind key1.csv round1/ann/grades.csv").stdout)
+    for path in ["key1.csv", "results.csv"] { expect_unusable(path, "it's a key") }
+  })
+}
