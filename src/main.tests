@@ -1185,3 +1185,45 @@ test "an earlier deal's key or results can't be the instructions" with scenarios
     for path in ["key1.csv", "results.csv"] { expect_unusable(path, "it's a key") }
   })
 }
+
+const instructed_deal = "{small_deal} --instructions scale.txt"
+
+test "whatever fails, a reviewer's folder has all of the instructions, or isn't there"
+    with scenarios {
+  with_tool(() => {
+    write_file("scale.txt", scale)
+    run = simulate(() => run_command(instructed_deal))
+    power_loss()
+    for reviewer in ["ann", "bob"] {
+      if run.exit_code == 0 or has_folder("out/{reviewer}") {
+        expect_instructed(reviewer, "scale.txt", scale)
+      }
+    }
+
+    expect read_file("scale.txt") == scale
+  })
+}
+
+test "if the instructions change during the deal, all reviewers get one version, with no label"
+    with scenarios {
+  with_tool(() => {
+    write_file("scale.txt", scale)
+    operation = each(1..=operations)
+    changed = each("whole\nchipped\ncracked\n", "a placebo chips\n")
+    (run, change) = sim.pause_at_file_operation(
+      operation,
+      1m,
+      () => run_command(instructed_deal),
+      _ => write_file("scale.txt", changed),
+    )
+
+    if operation == operations { expect change is none }
+    if run.exit_code == 0 {
+      given = read_file("out/ann/scale.txt") else panic("Ann has no instructions")
+      expect (given == scale or given == changed) and not given.contains("placebo")
+      for reviewer in ["ann", "bob"] { expect_instructed(reviewer, "scale.txt", given) }
+    } else {
+      expect run.stderr.contains("it has placebo") and run.stdout == "" and not has_folder("out")
+    }
+  })
+}
