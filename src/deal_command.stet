@@ -55,6 +55,14 @@ fn are_different(names: [Text]) -> Bool {
 }
 
 pub fn run(tree_path: Path, options: Options) {
+  // The folders get instructions just if they're asked for, and only ones that passed the checks.
+  claim before saving.save_deal(_, _, _, _, used) {
+    (used.instructions is none) == (options.instructions is none)
+      and if used.instructions is some(shared) {
+        shared.gives_nothing_away(used.labels, used.samples)
+      }
+  }
+
   (out, key_path) = (options.out.path(), options.key.path())
   check_places(tree_path, out, key_path)
   listed = read_labels(options.labels.path())

@@ -57,6 +57,10 @@ pub fn write_set(folder: io.Folder, set: ReviewSet, source: Source) {
     every shown in set { write_copy(name: shown.code + source.extension) returned _ }
   }
 
+  claim if succeeds and source.instructions is some(given) {
+    write_instructions(folder, given) returned _
+  }
+
   names = set.map(shown => "{shown.code}{source.extension}")
   for name in names {
     folder.create_new(name, replacing: none, mode: 0o600).close()
@@ -171,6 +175,17 @@ fn write_sheet(folder: io.Folder, set: ReviewSet) {
 
 // This fails if the name is taken, even on a disk that treats two spellings as one name.
 fn write_instructions(folder: io.Folder, given: Instructions) {
+  // All their bytes, and no others, go into a new file that has their name.
+  claim never uses Fs.write except [io.File.add]
+  claim if succeeds { io.File.add returned _ }
+  claim before io.File.add(written, added) {
+    added == given.contents
+      and io.File.add never called
+      and any io.Folder.create_new(_, name, _, _, _) returned created {
+        name == given.name and identical(created, written)
+      }
+  }
+
   file = folder.create_new(given.name, replacing: none, mode: 0o600)
   file.add(given.contents)
   file.close()

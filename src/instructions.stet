@@ -11,9 +11,23 @@ import ./samples { Sample }
 
 pub type Instructions { pub readonly name: Text, pub readonly contents: List<u8> }
 
+// They have no label, even in their name, and aren't any sample's bytes.
+pub spec fn Instructions.gives_nothing_away(self, labels: Labels, samples: [Sample]) -> Bool {
+  labels.find(@name) is none
+    and labels.find(@contents) is none
+    and every sample in samples { sample.digest != sha256.sha256(@contents) }
+}
+
 // Reads the file just once, so that every reviewer gets the same bytes whatever happens to it
 // later.
 pub fn read(path: Path, tree: Path, labels: Labels, samples: [Sample]) -> Instructions {
+  claim if succeeds {
+    io.File.read_all.calls.size == 1
+      and any io.File.read_all(_, _) returned whole { result.contents == whole }
+  }
+
+  claim if succeeds { result.gives_nothing_away(labels, samples) }
+
   file = io.open(path)
   if file.stat().kind is not :file { fail unusable(path, "it isn't a regular file") }
   if io.is_within(path, tree) { fail unusable(path, "it's inside the labeled tree") }

@@ -60,6 +60,9 @@ pub fn save_deal(out: Path, key_path: Path, names: [Text], planned: [ReviewSet],
     saved.bytes == key_path.bytes and folders.write_set.calls.size == names.size
   }
 
+  // They all get the same instructions, or none.
+  claim before folders.write_set(_, _, used) { used.instructions == source.instructions }
+
   // Where the key goes is checked once all the folders exist, and before it's saved.
   claim before io.save_new_private(saved, _, _) {
     io.is_within(saved, out) returned false
