@@ -72,7 +72,8 @@
 - In a TIFF, what follows the last row of an uncompressed strip or tile is a note, unless its colors are
   subsampled. So are the notes in JPEG-compressed strips, tiles and tables.
 - The instructions are read once, before anything is printed, so a later change reaches no reviewer. They
-  may be empty or hidden. A link to them is followed, and they get the link's name.
+  may be empty or hidden. A link to them is followed, and they get the link's name. A disk that fails or
+  fills as they're written fails the deal as it would for a copy, after what's left out has been listed.
 - The instructions' name could be taken for a copy's if what's before its first dot is a code in any
   case, whatever the extension. As with reviewers' names, spaces around it don't make it differ.
 - Instructions are refused if their name or their bytes have a label, if they're anywhere in the labeled

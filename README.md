@@ -60,6 +60,23 @@ has copies such as KMSLZTSN.jpg, and a grades.csv to fill in.
   that lacks one of the two, as when its sheet was moved or its reviewer was dealt nothing.
 - **Use labels of six characters or more.** Shorter ones turn up in photographs by chance.
 
+### Instructions for the reviewers
+
+Add `--instructions docs/scale.txt` to a deal, and each reviewer's folder also has scale.txt, with the
+same bytes. The report then ends with `each folder also has scale.txt`. The file may be of any kind, such
+as text or a PDF. It isn't a sample, so it has no code or row, is never stripped or padded, and has no
+say in the copies or the warnings. It gets the same date and mode as the copies.
+
+The deal fails, before it prints or writes anything, if the file:
+- is missing, unreadable or not a regular file
+- is named grades.csv or like a copy, such as KMSLZTSN.txt, in any case
+- has a listed label in its name or its bytes
+- is inside the labeled tree, or has the same bytes as a sample
+- is a key, or the results of `unblind`
+
+**Read a PDF or a Word file yourself before you deal it.** Its text is usually compressed, so the search
+for labels doesn't see it, and its notes and any pictures in it stay as they are.
+
 ## Unblind
 
     blind unblind key.csv round1/*/grades.csv > results.csv
@@ -86,9 +103,11 @@ Proved of the plan for a deal, for any tree and any random draws:
 
 Proved of what's done on the disk:
 - The program never asks for a hard link, a symbolic link or a clone. Only the code that writes a
-  copy, a sheet or the key writes to a file, and `unblind` changes nothing.
+  copy, a sheet, the instructions or the key writes to a file, and `unblind` changes nothing.
 - No reviewer's folder is moved into place until every copy in each reviewer's set has been written,
   and then the key saved.
+- With `--instructions`, the same name and all of the same bytes are written for every reviewer before
+  any folder is moved into place. They go into a newly created file, so they replace no copy or sheet.
 - The copies in a padded set are all one size. The size that's worked out for the samples exceeds the
   largest by no more than a quarter plus 4,096 bytes.
 - The only tree that's ever removed is `.unfinished`, from the very folder that the deal opened.
@@ -106,6 +125,8 @@ Checked as it runs, with a proof that the check is always made:
 - The bytes of each copy, with its filler, are searched for labels again. Those before the filler are
   its sample's, or with `--strip` what stripping makes of them, and the sample is compared with the
   checksum that it had when it was first searched. A label or a difference stops the deal.
+- The instructions' name and bytes are searched for labels, and their checksum is compared with each
+  dealt sample's. A label or a match stops the deal.
 - Once all the sets are written, and before the key is saved, the key's path mustn't lead into
   `--out`, and neither may be in a reviewer's folder. Someone who changes a link in the instant between
   the two could still get past that. Recognizing a reviewer's folder is only tested.
@@ -123,6 +144,8 @@ Only tested:
   compare bytes, and decode no pixels.
 - That a deal warns of notes, and that large files which are built to waste time are stripped or
   refused quickly.
+- That the instructions are the file that was named, under that name, and have no say in the copies.
+  So are the other reasons for refusing them, and that a usable file isn't refused.
 - That codes, orders and the choice of repeats are random, and that no reviewer is favored for any
   sample. The proofs are about plans that are returned, and don't show that drawing them ends or that
   nothing panics.
@@ -137,3 +160,5 @@ Only tested:
 Samples are read into memory one at a time. Dealing 2 GB of photographs to three reviewers each took
 about 26 seconds, 31 with `--strip` or 17 with `--exact`, and 100,000 small files about 10. Stripping a
 photograph took about three times its size in memory, and the worst file that was tried took ten.
+The instructions stay in memory for the whole deal, and 2 GB of them for three reviewers took about 15
+seconds.

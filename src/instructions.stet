@@ -1,5 +1,5 @@
-// The grading instructions, which every reviewer gets under their own name and with their own
-// bytes.
+// Reads the file of grading instructions that every reviewer gets, and refuses one that they
+// mustn't see.
 import error
 import io
 import sha256
