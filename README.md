@@ -98,57 +98,64 @@ Proved of the plan for a deal, for any tree and any random draws:
   its first showing, unless the reviewer has just one sample.
 - No two copies share a code, and each set is in the order of its codes.
 - A plan is refused only if there are too few samples for each reviewer to have that many repeats.
-- The key's rows for a set name its codes and samples. A row has a `repeat_of` just if that reviewer
-  has an earlier copy of the same sample, and it names that copy.
+- The key's row for a code names the sample that it stands for. If it's a repeat, `repeat_of` names the
+  same reviewer's first copy of that sample, and otherwise that's empty.
 
 Proved of what's done on the disk:
 - The program never asks for a hard link, a symbolic link or a clone. Only the code that writes a
   copy, a sheet, the instructions or the key writes to a file, and `unblind` changes nothing.
-- No reviewer's folder is moved into place until every copy in each reviewer's set has been written,
-  and then the key saved.
+- No reviewer's folder is moved into place until every reviewer's copies have been made, and then the
+  key saved.
 - With `--instructions`, the same name and all of the same bytes are written for every reviewer before
   any folder is moved into place. They go into a newly created file, so they replace no copy or sheet.
-- The copies in a padded set are all one size. The size that's worked out for the samples exceeds the
-  largest by no more than a quarter plus 4,096 bytes.
-- The only tree that's ever removed is `.unfinished`, from the very folder that the deal opened.
+- A reviewer's padded copies are all made one size. The size that's chosen is at most a quarter larger
+  than the largest sample, plus 4,096 bytes.
+- The only folder that's ever removed with its contents is the deal's own `.unfinished`, where it
+  builds the reviewers' folders.
+
+The proofs follow a copy only until its bytes are ready to write. That those bytes all reach the file
+with the copy's name is only tested.
 
 Proved of stripping, for any file at all:
-- It never panics, and always ends. That doesn't limit its time or its memory, which are measured below.
+- It never panics (crashes), and always ends. That doesn't limit its time or its memory, which are
+  measured below.
 - A JPEG or a PNG grows by 64 bytes at most. The pixel data that's gathered from a TIFF is never more
   than the whole file.
 
 Proved of the grades:
-- Matching grades with the key puts each against its own code, and neither drops nor invents one. It
-  refuses just a code that's unknown, is in the key twice, or has two grades.
+- Once the key and the sheets have been read, each grade is put against its own code, and none is
+  dropped or invented. The matching fails only for a code that's unknown, is in the key twice, or has
+  two different grades.
 
 Checked as it runs, with a proof that the check is always made:
-- The bytes of each copy, with its filler, are searched for labels again. Those before the filler are
-  its sample's, or with `--strip` what stripping makes of them, and the sample is compared with the
-  checksum that it had when it was first searched. A label or a difference stops the deal.
+- Each copy, with its filler, is searched for labels just before it's written. A label stops the deal.
+- Each copy is made from its own sample, whose checksum is compared with the one that it had when the
+  tree was first read. A difference stops the deal.
 - The instructions' name and bytes are searched for labels, and their checksum is compared with each
   dealt sample's. A label or a match stops the deal.
-- Once all the sets are written, and before the key is saved, the key's path mustn't lead into
-  `--out`, and neither may be in a reviewer's folder. Someone who changes a link in the instant between
-  the two could still get past that. Recognizing a reviewer's folder is only tested.
+- Just before the key is saved, the deal stops if `--key` leads into `--out`, or if either is in a
+  reviewer's folder. Someone who changes a link between that check and the saving could get past it.
+  Recognizing a reviewer's folder is only tested.
 
 The limits in package.stet also refuse, as it runs, a write outside `--out` and `--key`. They allow
 reading anywhere, since a deal looks in every folder above those two.
 
 Only tested:
-- What joins the proved parts: that the options and the tree reach the plan, that each set lands in
-  its own reviewer's folder, and that the saved key has all the rows.
-- That the search finds each spelling of a label that NOTES.md lists, and that a labeled file is held
-  back and doesn't stop the deal.
+- What joins the proved parts: that the deal uses the tree, the labels and the options that you gave,
+  including `--strip`, that each set lands in its own reviewer's folder with its sheet, and that the
+  saved key has all the rows.
+- That the search finds a label in each spelling that NOTES.md lists, and that a labeled file is held
+  back and doesn't stop the deal. The checks for labels above are only as good as that search.
 - What stripping keeps, drops and refuses. That takes in that pictures which differ only in their notes
   are stripped to the same bytes, and that the pixel data, colors and orientation stay. The tests
   compare bytes, and decode no pixels.
 - That a deal warns of notes, and that large files which are built to waste time are stripped or
   refused quickly.
-- That the instructions are the file that was named, under that name, and have no say in the copies.
-  So are the other reasons for refusing them, and that a usable file isn't refused.
+- That the instructions are the file that you named, keep its name and have no say in the copies, and
+  that they're refused for just the reasons listed above.
 - That codes, orders and the choice of repeats are random, and that no reviewer is favored for any
-  sample. The proofs are about plans that are returned, and don't show that drawing them ends or that
-  nothing panics.
+  sample.
+- That the parts other than stripping always finish, and don't crash.
 - Times, modes and the order of creation on a real disk.
 - When a deal pads or warns, that padded copies all differ, what a zip's listing shows, and that a
   short label doesn't stop the padding.
