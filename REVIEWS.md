@@ -67,3 +67,82 @@ I saw each of these. They may be as intended, but could hurt.
 These limits, which the owner has accepted, are as described: a label in compressed notes, in a compressed
 profile or in an unusual mix of capitals is dealt, and a key can go in a reviewer's folder whose sheet was
 moved.
+
+## 2027-01-07, at 3017516
+
+A second review of the same code, which looks where the first didn't. The first's bugs and gaps still
+stand, and aren't repeated here. I tried the built program on:
+- 1,032 TIFFs that libtiff wrote, across compressions, depths, strips, tiles and byte orders, and 120
+  JPEGs that libjpeg wrote, with CMYK, restarts and split profiles. All decode the same once stripped
+  and padded. I also compared 20,000 JPEGs and 15,000 TIFFs with a damaged header or tag in that way
+- orientations and padded JPEGs in gdk-pixbuf, the library that GTK programs load pictures with
+- unreadable files and folders, read-only and write-only places for `--out` and `--key`, odd umasks,
+  closed and full outputs, pipes as arguments, and paths that lead through `--out` and back
+- 48 random lists of labels, in four scripts and four encodings, with the labels planted at buffers' edges
+- a tree 1,900 folders deep, 30,000 samples for 200 reviewers (8 s, and 0.4 s to unblind), a deal that was
+  paused for 70 s, and how often each reviewer got each sample in 300 deals
+
+### Bugs
+
+The inputs use a sound JPEG from Go's tests, and just `placebo` in labels.txt:
+
+    photo=$(go env GOROOT)/src/image/testdata/video-001.jpeg
+    rest='--labels labels.txt --reviewers ann --reviews 1'
+
+**1. If a JPEG lacks its end marker, a plain deal makes copies that don't open, with no warning.**
+
+    mkdir -p tablets/F1
+    head -c -2 $photo > tablets/F1/1.jpg
+    blind deal tablets --out round1 --key key1.csv $rest --repeats 1
+
+- *Right answer:* the copies open as the sample does, or the deal says that they may not. The sample has
+  all its pixels, and libjpeg and gdk-pixbuf both read it, so whoever deals it sees nothing wrong.
+- *What it did:* exit 0, `1 sample dealt, 0 held back, 0 skipped`, and nothing on standard error. Over 100
+  deals, gdk-pixbuf refused 185 of the 200 copies. libjpeg also fails on about nine in ten, with errors
+  such as `Unsupported marker type 0xb3`. It varies by copy, so one may open while its repeat doesn't.
+- A JPEG that lacks its last 300 bytes opens too. Of its 100 copies, 90 didn't open, and the other 10
+  showed different pixels from the sample.
+- With `--exact` every copy opens, and `--strip` holds the file back.
+
+**2. `--strip` loses an Exif orientation that a viewer heeds.** Put an APP1 segment with either of these
+bodies after the photo's first two bytes, and deal it with `$rest --repeats 0 --strip`. Both give
+orientation 6. In the first, another tag's count is damaged. In the second, `Exif\0` is followed by 0xff.
+
+    457869660000 49492a0008000000 0200 020103000300008000000000 120103000100000006000000 00000000
+    4578696600ff 49492a0008000000 0100 120103000100000006000000 00000000
+
+- *Right answer:* the copy has orientation 6, by rule 11. gdk-pixbuf reads 6 from both samples. For the
+  first, NOTES.md also says that damage in the rest of the Exif doesn't matter.
+- *What it did:* exit 0 and no warning. Neither copy has an orientation, so both are shown on their side.
+  The orientation does stay if the damaged tag comes after it.
+
+**3. Some grades that differ only in case are counted as disagreeing.** In the sheet from bug 1, grade one
+copy `groß` and the other `GROSS`, and run `blind unblind key1.csv round1/ann/grades.csv`.
+
+- *Right answer:* `1 of 1 repeats agree`. NOTES.md says that a repeat agrees if its two grades are the
+  same apart from case, and `GROSS` is `groß` in capitals.
+- *What it did:* `0 of 1 repeats agree`. Turkish `kırık` and `KIRIK` go the same way. The rows of the
+  results are right.
+
+### For the owner to decide
+
+I saw each of these. They may be as intended, but could hurt.
+
+1. **A list of labels in the wrong form holds nothing back, with no warning.** A picture with `placebo` was
+   dealt when the list had `placebo, active` on one line, a comma after each label, or a second column
+   after a tab, and when it was saved as RTF. A label in a spreadsheet's quotes is missed too.
+2. **A label is missed in a spelling that a reader would call the same.** That goes for `50 µg` with a
+   Greek μ, `Formula A` with a no-break space in the picture, `İlaç` as `ilaç`, and `τύπος` as `ΤΥΠΟΣ`. It's
+   also missed in a PNG's uncompressed "Raw profile type iptc" text, which is in hex, and in XML that
+   escapes `&` but not `>`. README.md's limits list none of these.
+3. **In a very small set, the order gives the repeats away** (rule 3). Since a repeat is never next to its
+   first showing, two samples with the default two repeats always come as A B A B, and with one as A B A.
+4. **The results can have a `'` inside a cell,** though NOTES.md only says in front. A grade with the
+   lines `faults:` and `- chip` gets `'- chip`. The sample `5C,-20C/1.png` becomes `5C,'-20C/1.png`, which
+   matches neither the file nor the key.
+5. **A grade can lose its decimals.** If the header ends in a spare comma, as in `code,grade,`, a `3,5`
+   that's typed after a code is read as 3, with no warning. Without that comma it's refused.
+6. **Stripping can change which way up a picture is in other ways.** An orientation that's stored as a
+   LONG is ignored by gdk-pixbuf in the sample, and heeded in the copy. If a JPEG has two blocks of Exif
+   that disagree, the copy follows the first, and gdk-pixbuf the last. If a TIFF starts with a thumbnail
+   and has its page in a subdirectory, an orientation and a profile that only the thumbnail has are lost.
