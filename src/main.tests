@@ -1227,3 +1227,51 @@ test "if the instructions change during the deal, all reviewers get one version,
     }
   })
 }
+
+const key_rows = "code,reviewer,sample,repeat_of,sha256\nKMSLZTSN,ann,F1/1.jpg,,"
+  + "7692c3ad3540bb803c020b3aee66cd8887123234ea0c6e7143c0add73ff431ed\n"
+
+const is_key = "it's a key, or has a key's columns"
+const two_each = "ann: 2 copies\nbob: 2 copies\n"
+
+fn write_week_one() {
+  write_file("study/week1/F1/1.jpg", "one")
+  write_file("study/week1/F2/1.jpg", "two")
+}
+
+fn second_round(tree: Str) -> Text {
+  "deal {tree} --out round2 --key key2.csv --labels labels --reviewers ann,bob --reviews 2 "
+    + "--repeats 0"
+}
+
+test "a key in the labeled tree is held back, and has no say in the copies" with scenarios {
+  with_tool(() => {
+    write_week_one()
+    write_file("study/key0.csv", key_rows.replace("F1", "placebo"))
+    write_file("study/key1.csv", key_rows)
+    write_file(
+      "study/results.txt",
+      "sample,reviewer,code,repeat_of,grade\nF1/1.jpg,ann,KMSLZTSN,,3\n",
+    )
+    expect run_command(second_round("study")) == CommandResult {
+      stdout: "held back key0.csv: it has placebo at byte 51\nheld back key1.csv: {is_key}\n"
+        + "held back results.txt: {is_key}\n2 samples dealt, 3 held back, 0 skipped\n{two_each}",
+    }
+
+    for folder in ["round2/ann/", "round2/bob/"] {
+      expect files_below(folder).map(path => path.ends_with(".jpg")) == [true, true, false]
+      expect dealt_copies(folder).map(bytes => bytes.size) == [4099, 4099]
+    }
+  })
+}
+
+test "a key is held back from among other tables" with scenarios {
+  with_tool(() => {
+    write_file("weights/F1/1.csv", "code,sample,weight\nA,1,250\n")
+    write_file("weights/F2/1.csv", "code,sample,weight\nA,1,251\n")
+    write_file("weights/F2/old.csv", key_rows.replace(",", ";"))
+    expect run_command("{second_round("weights")} --exact") == CommandResult {
+      stdout: "held back F2/old.csv: {is_key}\n2 samples dealt, 1 held back, 0 skipped\n{two_each}",
+    }
+  })
+}
