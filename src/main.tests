@@ -1275,3 +1275,37 @@ test "a key is held back from among other tables" with scenarios {
     }
   })
 }
+
+// Returns a table as it was written, or as a spreadsheet may save it again.
+fn each_way_saved(rows: Str) -> Text {
+  each(
+    Text(rows),
+    "\u{feff}" + rows.replace(",", ";").replace("\n", "\r\n"),
+    "\n" + rows.replace(",", "\t"),
+  )
+}
+
+test "wherever a round's key or results are kept, the next round's reviewers see none of its codes"
+    with scenarios {
+  with_tool(() => {
+    write_file("tablets/F1/1.tif", clean_tiff("abcd"))
+    write_file("tablets/F2/1.tif", clean_tiff("efgh"))
+    write_file("labels.txt", "placebo\n")
+    expect run_command(tablets_deal("out", "key.csv")).exit_code == 0
+    rows = each(
+      read_file("key.csv") else panic("there's no key"),
+      run_command("unblind key.csv out/ann/grades.csv").stdout,
+    )
+    path = each("key.csv", "F1/2.tif", "F2/old/notes")
+    write_file("tablets/{path}", each_way_saved(rows))
+
+    run = run_command("{second_round("tablets")} {each("", "--pad", "--exact", "--strip")}")
+    for bytes in dealt_copies("round2/") {
+      expect saved_key().all(row => not bytes.contains(row.code))
+    }
+
+    expect run == CommandResult {
+      stdout: "held back {path}: {is_key}\n2 samples dealt, 1 held back, 0 skipped\n{two_each}",
+    }
+  })
+}

@@ -1,6 +1,7 @@
 // Reads the labeled tree, and decides which of its files may be dealt.
 import io
 import sha256
+import ./key
 import ./labels { Finding, Labels }
 import ./stripping
 
@@ -46,6 +47,11 @@ pub fn survey(tree: io.Folder, labels: Labels, notes: Notes) -> Survey {
 }
 
 fn Survey.add_file(edit self, path: Str, contents: [u8], labels: Labels, notes: Notes) {
+  // Whatever the options, a file that would unblind a reviewer is held back, and isn't a sample.
+  claim if labels.find(contents) is not none or key.is_like_key(contents) {
+    @samples == old @samples and @held_back.size == (old @held_back).size + 1
+  }
+
   if labels.find(contents) is some(finding) { return @hold_back(path, :label(finding)) }
   var size = contents.size
   if notes is :strip {
