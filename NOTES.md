@@ -27,12 +27,13 @@
 12. No file, however damaged, makes the stripping crash, hang or fill the memory.
 13. When a deal with `--instructions` succeeds, every reviewer has the same, complete instructions.
 14. The instructions never take the place of a copy or a sheet.
+15. No recognized key is ever dealt as a sample.
 
 ## Other rules
-- Every regular file in the tree is a sample, even an empty one or one with the same bytes as another,
-  but with `--strip` it has to be one whole picture of the kind that its extension names. Hidden files
-  and folders, links, pipes and devices are skipped. A file that can't be read stops the deal, and so
-  does having no sample left.
+- Every regular file in the tree that isn't a key is a sample, even an empty one or one with the same
+  bytes as another, but with `--strip` it has to be one whole picture of the kind that its extension
+  names. Hidden files and folders, links, pipes and devices are skipped. A file that can't be read stops
+  the deal, and so does having no sample left.
 - Only a sample's bytes are searched, since its name is expected to be labeled. A label matches inside a
   longer word, in UTF-8, UTF-16, Latin-1 or Windows-1252, and in any case. Outside ASCII, that means
   as it's listed, all lower, all upper, or with a capital on its first word or on each, with its
@@ -52,8 +53,9 @@
 - Filler that would spell or finish a label is drawn again. If the list leaves no filler that will do,
   the deal fails and suggests `--exact`.
 - `--strip` knows .jpg, .jpeg, .png, .tif and .tiff, in any case. It can't be given with `--exact`.
-- A label in the original is reported first, then a file that can't be stripped, and then a label that
-  appears once it's stripped. The key's checksum is always the original's.
+- A label in the original is reported first, then a key, then a file that can't be stripped, and then a
+  label that appears once it's stripped. The key's checksum is always the original's.
+- A file that's held back has no say in the copies' extension or padding.
 - Without `--strip` or `--exact`, a deal warns once of how many dealt samples have notes. A file that
   can't be stripped isn't counted. Nor is a bare orientation, the order of a picture's parts, or a zero
   that puts a part of a TIFF at an even offset.
@@ -78,8 +80,8 @@
   case, whatever the extension. As with reviewers' names, spaces around it don't make it differ.
 - Instructions are refused if their name or their bytes have a label, if they're anywhere in the labeled
   tree once links are followed, or if they have the same bytes as a sample that's dealt.
-- Instructions are refused as a key if their first line names the columns `code`, `reviewer`, `sample` and
-  `repeat_of`, as the results of `unblind` also do. A key in another form, such as a PDF, isn't recognized.
+- A file in the tree, or the instructions, counts as a key if its first line that isn't blank names the
+  columns `code`, `reviewer`, `sample` and `repeat_of`, as the results of `unblind` also do.
 - A code is eight consonants, and no two copies in a deal share one, even for different reviewers.
 - Each reviewer gets two repeats unless `--repeats` says otherwise. They're of different samples,
   chosen at random, and don't count toward `--reviews` or the balance. A deal is refused if a reviewer

@@ -36,6 +36,9 @@ has copies such as KMSLZTSN.jpg, and a grades.csv to fill in.
   Thumbs.db, a file that's cut short, an animated PNG, a BigTIFF or a TIFF with several pages.
 - **A label holds a file back,** even if it's in a note that would be stripped, or only appears once
   the notes are out.
+- **A key in the tree is held back,** whatever the options, and so are the results of `unblind`. They're
+  recognized by the names of the columns on their first line. A key in another form isn't recognized,
+  such as a workbook, a PDF, UTF-16 text, or one with a title above its header or its header in capitals.
 - **Keep each formula in one folder,** as in placebo/batch1 and not batch1/placebo. Every folder is
   shared evenly, but a reviewer's total from several folders of the same name is left to chance.
 - **Pictures are padded,** if they're all JPEG, all PNG or all TIFF. Filler after each one makes the
@@ -116,6 +119,10 @@ Proved of what's done on the disk:
 The proofs follow a copy only until its bytes are ready to write. That those bytes all reach the file
 with the copy's name is only tested.
 
+Proved of each file that's read from the tree:
+- If it's recognized as a key, or a label is found in it, it's held back and doesn't become a sample,
+  whatever the options. Recognizing a key and finding a label are only tested.
+
 Proved of stripping, for any file at all:
 - It never panics (crashes), and always ends. That doesn't limit its time or its memory, which are
   measured below.
@@ -144,8 +151,8 @@ Only tested:
 - What joins the proved parts: that the deal uses the tree, the labels and the options that you gave,
   including `--strip`, that each set lands in its own reviewer's folder with its sheet, and that the
   saved key has all the rows.
-- That the search finds a label in each spelling that NOTES.md lists, and that a labeled file is held
-  back and doesn't stop the deal. The checks for labels above are only as good as that search.
+- That the search finds a label in each spelling that NOTES.md lists, and that a labeled file doesn't
+  stop the deal. The checks for labels above are only as good as that search.
 - What stripping keeps, drops and refuses. That takes in that pictures which differ only in their notes
   are stripped to the same bytes, and that the pixel data, colors and orientation stay. The tests
   compare bytes, and decode no pixels.

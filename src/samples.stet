@@ -11,7 +11,7 @@ pub data Sample { path: Text, size: Size, digest: [u8; 32] }
 pub data HeldBack { path: Text, reason: HoldReason }
 pub data Skipped { path: Text, reason: SkipReason }
 
-pub type HoldReason = label(Finding) | unstrippable | label_once_stripped(Text)
+pub type HoldReason = label(Finding) | like_key | unstrippable | label_once_stripped(Text)
 
 // What a deal does about the notes in its pictures.
 pub type Notes = keep | warn | strip
@@ -53,6 +53,7 @@ fn Survey.add_file(edit self, path: Str, contents: [u8], labels: Labels, notes: 
   }
 
   if labels.find(contents) is some(finding) { return @hold_back(path, :label(finding)) }
+  if key.is_like_key(contents) { return @hold_back(path, :like_key) }
   var size = contents.size
   if notes is :strip {
     picture =
