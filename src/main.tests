@@ -421,13 +421,17 @@ test "--out and --key may be reached through a link" with scenarios {
   })
 }
 
-// Expects a refusal that names this folder, prints no report and leaves nothing.
-fn expect_kept_out(arguments: Str, folder: Str) {
+// Expects a failure that has this message, prints no report and leaves nothing.
+fn expect_early_failure(arguments: Str, message: Str) {
   before = (files_below(""), main_host().edit_disk(disk => disk.folders.keys().sorted()))
   run = run_command(arguments)
   expect run.exit_code == 1 and run.stdout == ""
-  expect run.stderr.contains("/{folder}, which is a reviewer's folder")
+  expect run.stderr.contains(message)
   expect (files_below(""), main_host().edit_disk(disk => disk.folders.keys().sorted())) == before
+}
+
+fn expect_kept_out(arguments: Str, folder: Str) {
+  expect_early_failure(arguments, "/{folder}, which is a reviewer's folder")
 }
 
 test "a key or a deal can be in the top of an earlier deal, but not below it" with scenarios {
@@ -1307,5 +1311,23 @@ test "wherever a round's key or results are kept, the next round's reviewers see
     expect run == CommandResult {
       stdout: "held back {path}: {is_key}\n2 samples dealt, 1 held back, 0 skipped\n{two_each}",
     }
+  })
+}
+
+test "a list of labels in the wrong form stops the deal, at its first such line" with scenarios {
+  with_tool(() => {
+    write_file("in/.DS_Store", "x")
+    (list, line) = each(
+      ("Formula A\n\nplacebo, active\nsugar;starch\n", 3),
+      ("2,4-DNP\t\n \"placebo\"\n", 2),
+      ("placebo,\nactive,\n", 1),
+      ("placebo\tF1\n", 1),
+      ("\{\\rtf1\\ansi\r\nplacebo\\par\r\n}\r\n\0", 1),  // WordPad ends its files with a zero.
+    )
+    write_file("labels", list)
+    expect_early_failure(
+      usual_deal,
+      "line {line} isn't a plain label. Put one plain label on each line",
+    )
   })
 }
