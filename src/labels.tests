@@ -157,6 +157,32 @@ test "a list that would hold nothing back is refused" {
   expect Labels.parse([0xff, 0xfe, 'l', 0]) fails BadList.not_text
 }
 
+// How a person or a program may lay out a row of two labels.
+table Layout | start: Str  | between: Str | end: Str {
+  lines      | " "         | "\t\n"       | " \t"
+  commas     | ""          | ","          | ""
+  prose      | ""          | ", "         | ""
+  trailing   | ""          | ",\n"        | ","
+  semicolons | ""          | ";"          | ""
+  columns    | ""          | "\t"         | ""
+  quotes     | " \""       | "\"\n\""     | "\""
+  rich_text  | "\{\\rtf1 " | "\\par\n"    | "}"
+}
+
+// No two of these join as a comma between digits, which would make them one label.
+const names: List<Text> = ["placebo", "Lot 7", "N-2,4-DNP", "x1,2,3", "disc 5\"", "a\{\\rtf"]
+
+test "however a list is laid out, it's refused or each of its labels is found" {
+  (layout, one, other) = (each(Layout.all), each(names), each(names))
+  list = "sugar\n{layout.start}{one}{layout.between}{other}{layout.end}\n"
+  labels = Labels.parse(list) catch _ {
+    expect layout is not :lines
+    return
+  }
+
+  for label in [one, other] { expect labels.find(label) is not none }
+}
+
 // Few letters, so that labels overlap and nearly match.
 table Letter | text: Str {
   a          | "a"
