@@ -39,7 +39,8 @@
   as it's listed, all lower, all upper, or with a capital on its first word or on each, with its
   accents composed or not. It also matches as XMP escapes it, as in `R&amp;D`, and as it looks in the
   list, without any invisible characters and with plain, single spaces.
-- The list of labels is UTF-8 and can't be empty. Blank lines and spaces around a label are ignored.
+- The list of labels is UTF-8 and can't be empty. Blank lines, and any kind of space or tab around a
+  label, are ignored. A line ends with LF, CR LF or CR. The digits around a comma have to be 0 to 9.
 - An option can't be given twice, so several lists of labels have to be joined into one.
 - The copies keep an extension only if all the samples share it and it has no label in it. It's put in
   lower case, and .jpeg and .tiff become .jpg and .tif.

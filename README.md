@@ -61,6 +61,11 @@ has copies such as KMSLZTSN.jpg, and a grades.csv to fill in.
   folder that directly holds both a grades.csv and a file that's named like a copy. The top of an
   earlier deal, such as round1, is allowed. The rule can't recognize a folder that can't be listed, or
   that lacks one of the two, as when its sheet was moved or its reviewer was dealt nothing.
+- **Put one plain label on each line.** Words with only spaces between them are one label, so the line
+  `placebo active` doesn't hold back a picture that has just `placebo`. A deal fails, before it prints or
+  writes anything, if a line has a tab, a semicolon or a comma that isn't between two digits, or starts
+  with `"` or `{\rtf`. Spaces and tabs around a line don't count, and `2,4-DNP` is a label. A name with a
+  refused character can be listed by a part of it, such as `dimethylglycine` for N,N-dimethylglycine.
 - **Use labels of six characters or more.** Shorter ones turn up in photographs by chance.
 
 ### Instructions for the reviewers
@@ -153,6 +158,7 @@ Only tested:
   saved key has all the rows.
 - That the search finds a label in each spelling that NOTES.md lists, and that a labeled file doesn't
   stop the deal. The checks for labels above are only as good as that search.
+- That a list of labels in the wrong form is refused.
 - What stripping keeps, drops and refuses. That takes in that pictures which differ only in their notes
   are stripped to the same bytes, and that the pixel data, colors and orientation stay. The tests
   compare bytes, and decode no pixels.

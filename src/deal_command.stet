@@ -132,7 +132,7 @@ fn up_to_first_missing(path: Path) -> Path {
 
 fn read_labels(path: Path) -> Labels {
   Labels.parse(io.read(path)) catch labels.BadList(problem) {
-    fail error.other("{path}: {problem.message}")
+    fail error.other("{path}: {problem}")
   }
 }
 
