@@ -1331,3 +1331,20 @@ test "a list of labels in the wrong form stops the deal, at its first such line"
     )
   })
 }
+
+test "a tree that holds a reviewer's folder is refused, unless that's hidden" with scenarios {
+  with_tool(() => {
+    write_week_one()
+    write_file("study/.DS_Store", "x")
+    write_file("study/round1/ann/KMSLZTSN.jpg", "one")
+    write_file("study/round1/ann/grades.csv", "code,grade\nKMSLZTSN,\n")
+    write_file("study/week1/F1/grades.csv", "batch,grade\n1,A\n")
+    write_file("study/week1/.old/bob/BCDFGHJK.jpg", "two")
+    write_file("study/week1/.old/bob/grades.csv", "code,grade\nBCDFGHJK,\n")
+    expect_kept_out(second_round("study"), "study/round1/ann")
+    expect run_command("{second_round("study/week1")} --exact") == CommandResult {
+      stdout: "skipped .old: it's hidden\n3 samples dealt, 0 held back, 1 skipped\n"
+        + "ann: 3 copies\nbob: 3 copies\n",
+    }
+  })
+}
