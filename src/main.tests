@@ -499,7 +499,7 @@ test "a folder is a reviewer's just if it directly holds a sheet and a copy" wit
       ("BCDFGHJK/1.jpg", false),
     )
     for path in [sheet, name] { write_file("place/{path}", "") }
-    deal = each_deal_into("place")
+    deal = each(each_deal_into("place"), second_round("place"))
     if is_sheet and is_copy {
       expect_kept_out(deal, "place")
     } else {
@@ -1346,5 +1346,55 @@ test "a tree that holds a reviewer's folder is refused, unless that's hidden" wi
       stdout: "skipped .old: it's hidden\n3 samples dealt, 0 held back, 1 skipped\n"
         + "ann: 3 copies\nbob: 3 copies\n",
     }
+  })
+}
+
+test "however a tree that is or holds a dealt folder is named, it isn't dealt" with scenarios {
+  with_tool(() => {
+    write_tablets(each(".jpg", ""))
+    write_file("study/old/notes", "")
+    expect run_command(tablets_deal("study/old/round1", "key1.csv", "ann")).exit_code == 0
+    make_link("study/old/round1/ann", "inner")
+    tree = each("study", "study/old/round1/", "study/old/round1/ann", "inner", "inner/..")
+    expect_kept_out("{second_round(tree)} {each("", "--exact", "--strip")}", "study/old/round1/ann")
+  })
+}
+
+test "a folder that a deal hasn't finished isn't dealt, though it has no sheet" with scenarios {
+  with_tool(() => {
+    write_file("round1/.unfinished/ann/KMSLZTSN.jpg", "one")
+    make_link("round1/.unfinished/ann", "inner")
+    tree = each("round1/.unfinished", "round1/.unfinished/ann", "inner")
+    expect_kept_out(second_round(tree), "round1/.unfinished/ann")
+  })
+}
+
+test "a link to a reviewer's folder is just skipped" with scenarios {
+  with_tool(() => {
+    write_week_one()
+    expect run_command(usual_deal).exit_code == 0
+    make_link("../out/ann", "study/ann")
+    expect run_command(second_round("study")) == CommandResult {
+      stdout: "skipped ann: it isn't a regular file\n2 samples dealt, 0 held back, 1 skipped\n"
+        + two_each,
+    }
+  })
+}
+
+test "of two deals at once, neither takes the other's copies for samples" with scenarios {
+  with_tool(() => {
+    write_week_one()
+    operation = each(1..=operations)
+    (inner, outer) = (small_deal.replace("--out out", "--out study/round1"), second_round("study"))
+    (paused, meanwhile) = each((inner, outer), (outer, inner))
+    (_, second) = sim.pause_at_file_operation(
+      operation,
+      1m,
+      () => run_command(paused),
+      _ => run_command(meanwhile),
+    )
+
+    if operation == operations { expect second is none }
+    if read_file("key2.csv") is some(rows) { expect not rows.contains("round1/") }
   })
 }
