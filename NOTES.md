@@ -27,7 +27,7 @@
 12. No file, however damaged, makes the stripping crash, hang or fill the memory.
 13. When a deal with `--instructions` succeeds, every reviewer has the same, complete instructions.
 14. The instructions never take the place of a copy or a sheet.
-15. No recognized key is ever dealt as a sample.
+15. No recognized key or reviewer's folder is ever dealt as samples.
 
 ## Other rules
 - Every regular file in the tree that isn't a key is a sample, even an empty one or one with the same
@@ -97,6 +97,8 @@
   deal has made it is noticed after the copying, and the copies are then removed.
 - A folder directly in a `.unfinished` also counts as a reviewer's, since a deal may be about to hand
   it over. A copy's extension is all that follows the first dot, and a folder is never a sheet or a copy.
+- The labeled tree's own path is followed through links to see whether it's a reviewer's folder, and the
+  error gives the folder's real path. A tree that's only inside a reviewer's folder may be dealt.
 - A folder with no copy or no sheet isn't recognized as a reviewer's. The owner has accepted that, and
   that a zip blurs how well a picture compresses without hiding it.
 - `--out` and `--key` are checked against reviewers' folders before anything is printed, and again

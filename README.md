@@ -61,6 +61,9 @@ has copies such as KMSLZTSN.jpg, and a grades.csv to fill in.
   folder that directly holds both a grades.csv and a file that's named like a copy. The top of an
   earlier deal, such as round1, is allowed. The rule can't recognize a folder that can't be listed, or
   that lacks one of the two, as when its sheet was moved or its reviewer was dealt nothing.
+- **Keep earlier deals out of the labeled tree.** A deal fails, before it prints or writes anything, if
+  the tree is or holds a reviewer's folder, recognized by that same rule. Links and hidden folders in the
+  tree are just skipped.
 - **Put one plain label on each line.** Words with only spaces between them are one label, so the line
   `placebo active` doesn't hold back a picture that has just `placebo`. A deal fails, before it prints or
   writes anything, if a line has a tab, a semicolon or a comma that isn't between two digits, or starts
@@ -158,7 +161,8 @@ Only tested:
   saved key has all the rows.
 - That the search finds a label in each spelling that NOTES.md lists, and that a labeled file doesn't
   stop the deal. The checks for labels above are only as good as that search.
-- That a list of labels in the wrong form is refused.
+- That a list of labels in the wrong form is refused, and so is a tree that is or holds a reviewer's
+  folder.
 - What stripping keeps, drops and refuses. That takes in that pictures which differ only in their notes
   are stripped to the same bytes, and that the pixel data, colors and orientation stay. The tests
   compare bytes, and decode no pixels.

@@ -67,8 +67,12 @@ pub fn run(tree_path: Path, options: Options) {
   check_places(tree_path, out, key_path)
   listed = read_labels(options.labels.path())
   tree = io.Folder.open_to_read(tree_path)
+
+  // The tree is listed just once, so a reviewer's folder that appears after the check isn't dealt.
+  entries = samples.list(tree)
+  saving.check_has_no_set(tree_path, tree, samples.folders_in(entries))
   notes: Notes = if options.strip { :strip } else if options.exact { :keep } else { :warn }
-  survey = samples.survey(tree, listed, notes)
+  survey = samples.survey(tree, entries, listed, notes)
   given = options.instructions.map(
     file => instructions.read(file.path(), tree_path, listed, survey.samples)
   )

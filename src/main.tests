@@ -1345,6 +1345,7 @@ test "a tree that holds a reviewer's folder is refused, unless that's hidden" wi
     expect run_command("{second_round("study/week1")} --exact") == CommandResult {
       stdout: "skipped .old: it's hidden\n3 samples dealt, 0 held back, 1 skipped\n"
         + "ann: 3 copies\nbob: 3 copies\n",
+      stderr: "blind: the samples' extensions would give them away, so the copies have none\n",
     }
   })
 }

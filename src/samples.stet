@@ -28,11 +28,21 @@ pub data Survey {
   with_notes: Size = 0,  // how many of the samples to warn of
 }
 
-// Reads every file below `tree`. This comes before the deal, so that what's held back can't leave
-// the sets uneven. It follows no link, and fails if anything can't be read.
-pub fn survey(tree: io.Folder, labels: Labels, notes: Notes) -> Survey {
+// Lists all that's below `tree`, without following a link or entering a hidden folder.
+pub fn list(tree: io.Folder) -> List<io.Entry> { tree.walk(enter: path => not is_hidden(path)) }
+
+// Returns the folders that `list` entered.
+pub fn folders_in(entries: [io.Entry]) -> List<Text> {
+  entries
+    .filter(entry => entry.stat.kind is :folder and not is_hidden(entry.name))
+    .map(entry => entry.name)
+}
+
+// Reads every file that `list` found. This comes before the deal, so that what's held back can't
+// leave the sets uneven. It fails if anything can't be read.
+pub fn survey(tree: io.Folder, entries: [io.Entry], labels: Labels, notes: Notes) -> Survey {
   var found = Survey {}
-  for entry in tree.walk(enter: path => not is_hidden(path)) {
+  for entry in entries {
     path = entry.name
     if is_hidden(path) {
       found.skipped.push(Skipped { path, reason: :hidden })

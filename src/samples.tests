@@ -4,7 +4,8 @@ import system { FakeDisk }
 with Fs, Disk, FileInfo, FileControl = FakeDisk.new()
 
 fn survey_tree() -> Survey {
-  survey(io.Folder.open_to_read("tree"), Labels.parse("placebo"), :keep)
+  tree = io.Folder.open_to_read("tree")
+  survey(tree, list(tree), Labels.parse("placebo"), :keep)
 }
 
 test "a file is held back for a label in its bytes, and not for one in its name" {

@@ -27,9 +27,9 @@ pub fn check_key_is_outside(out: Path, key_path: Path) {
 pub fn check_no_reviewer_gets(path: Path) {
   var place = system.any_path(io.real_path(folder_of(path)))
   loop {
-    // A folder that another deal is still writing has no sheet yet.
-    is_staged = folder_of(place).display().ends_with("/{stage_name}")
-    if is_staged or folders.holds_set(place) {
+    // A folder that can't be listed isn't known to hold a set.
+    holds_set = folders.holds_set(io.Folder.open_to_read(place)) catch _ { false }
+    if holds_set or is_staged(place.display()) {
       fail error.other("--out and --key can't be inside {place}, which is a reviewer's folder")
     }
 
@@ -37,6 +37,20 @@ pub fn check_no_reviewer_gets(path: Path) {
     place = folder_of(place)
   }
 }
+
+// Fails if the labeled tree is a reviewer's folder, or if one of these folders in it is.
+pub fn check_has_no_set(tree_path: Path, tree: io.Folder, subfolders: [Text]) {
+  top = Text(io.real_path(tree_path))
+  for path in [Text("")] + subfolders {
+    place = if path.is_empty() { top } else { "{top}/{path}" }
+    if folders.holds_set(tree, path) or is_staged(place) {
+      fail error.other("the labeled tree can't be or hold {place}, which is a reviewer's folder")
+    }
+  }
+}
+
+// Whether a deal is building a reviewer's folder here, which has no sheet until it's nearly done.
+fn is_staged(real_path: Str) -> Bool { real_path.cut_last('/').0.ends_with("/{stage_name}") }
 
 // For a/b/c, returns a/b, and for a lone name, the working folder. With `Path.parent`, check could
 // no longer trace what's written to --out and --key.
