@@ -1,0 +1,63 @@
+#!/usr/bin/env python3
+# Deals JPEGs that lack their ends, and checks with libjpeg that each copy shows what its sample does.
+import csv
+import os
+import struct
+import subprocess
+import sys
+
+source = os.path.join(os.path.dirname(__file__), "jpeg_tool.c")
+if subprocess.call('echo "#include <jpeglib.h>" | cc -E - > /dev/null', shell=True) != 0:
+    with open(os.environ["SKIP_FILE"], "w") as file:
+        file.write("it needs a C compiler and libjpeg")
+    sys.exit()
+
+subprocess.check_call(["cc", source, "-o", "jpeg_tool", "-ljpeg"])
+with open("labels.txt", "w") as file:
+    file.write("formula-placebo\n")
+
+
+def make(kind, restart_interval=0):
+    return subprocess.check_output(["./jpeg_tool", "make", kind, str(restart_interval)])
+
+
+def pixels_of(paths):
+    return subprocess.check_output(["./jpeg_tool", "show", *paths], text=True).split()
+
+
+def with_thumbnail(photo):
+    thumbnail = make("baseline")
+    entries = struct.pack("<HHHIIHHIII", 2, 513, 4, 1, 44, 514, 4, 1, len(thumbnail), 0)
+    exif = b"Exif\0\0II*\0" + struct.pack("<IHI", 8, 0, 14) + entries + thumbnail
+    return photo[:2] + b"\xff\xe1" + struct.pack(">H", len(exif) + 2) + exif + photo[2:]
+
+
+# Deals the samples, checks each copy of one that opens, and returns how many of them do.
+def deal_and_compare(study, samples, reviewers):
+    os.mkdir(study)
+    paths = [f"{study}/{number}.jpg" for number in range(len(samples))]
+    for path, contents in zip(paths, samples):
+        with open(path, "wb") as file:
+            file.write(contents)
+
+    arguments = f"deal {study} --out {study}-out --key {study}.csv --labels labels.txt --repeats 1"
+    names = ",".join(f"r{number}" for number in range(reviewers))
+    arguments += f" --reviewers {names} --reviews {reviewers}"
+    subprocess.check_output([os.environ["PROGRAM"], *arguments.split()])
+    with open(f"{study}.csv") as file:
+        key = list(csv.DictReader(file))
+
+    wanted = dict(zip(paths, pixels_of(paths)))
+    shown = pixels_of(f"{study}-out/{row['reviewer']}/{row['code']}.jpg" for row in key)
+    pairs = [(wanted[f"{study}/{row['sample']}"], pixels) for row, pixels in zip(key, shown)]
+    spoiled = sum(sample not in ("refused", copy) for sample, copy in pairs)
+    assert len(pairs) == reviewers * (len(samples) + 1)
+    assert spoiled == 0, f"{study}: {spoiled} of {len(pairs)} copies are spoiled"
+    return sum(pixels != "refused" for pixels in wanted.values())
+
+
+for kind in ["baseline", "progressive"]:
+    photo = make(kind)
+    after_ff = photo.rindex(b"\xff\0") + 1
+    cuts = [whole[:-lost] for whole in [photo, with_thumbnail(photo)] for lost in [1, 2, 300]]
+    assert deal_and_compare(kind, cuts + [photo[:after_ff]], reviewers=25) == 7
