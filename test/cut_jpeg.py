@@ -17,8 +17,8 @@ with open("labels.txt", "w") as file:
     file.write("formula-placebo\n")
 
 
-def make(kind, restart_interval=0):
-    return subprocess.check_output(["./jpeg_tool", "make", kind, str(restart_interval)])
+def make(kind, side, restart_interval=0):
+    return subprocess.check_output(["./jpeg_tool", "make", kind, str(side), str(restart_interval)])
 
 
 def pixels_of(paths):
@@ -26,7 +26,7 @@ def pixels_of(paths):
 
 
 def with_thumbnail(photo):
-    thumbnail = make("baseline")
+    thumbnail = make("baseline", 8)
     entries = struct.pack("<HHHIIHHIII", 2, 513, 4, 1, 44, 514, 4, 1, len(thumbnail), 0)
     exif = b"Exif\0\0II*\0" + struct.pack("<IHI", 8, 0, 14) + entries + thumbnail
     return photo[:2] + b"\xff\xe1" + struct.pack(">H", len(exif) + 2) + exif + photo[2:]
@@ -57,7 +57,13 @@ def deal_and_compare(study, samples, reviewers):
 
 
 for kind in ["baseline", "progressive"]:
-    photo = make(kind)
+    photo = make(kind, 64)  # At this size, the last scan has over 300 bytes.
     after_ff = photo.rindex(b"\xff\0") + 1
     cuts = [whole[:-lost] for whole in [photo, with_thumbnail(photo)] for lost in [1, 2, 300]]
     assert deal_and_compare(kind, cuts + [photo[:after_ff]], reviewers=25) == 7
+
+    # Wherever it's cut, even in a table between two scans, a sample that opens isn't spoiled.
+    for restart_interval in [0, 2]:
+        photo = make(kind, 24, restart_interval)
+        cuts = [photo[:size] for size in range(len(photo) + 1)]
+        assert deal_and_compare(f"{kind}-{restart_interval}", cuts, reviewers=1) > len(cuts) / 2

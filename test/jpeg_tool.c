@@ -1,7 +1,8 @@
 // Makes and decodes JPEGs with libjpeg, for cut_jpeg.py.
-//   jpeg_tool make baseline|progressive RESTART_INTERVAL   prints a photograph of noise
-//   jpeg_tool show FILE...                                 prints a line for each file: a hash of
-//                                                          its pixels, or "refused"
+//   jpeg_tool make baseline|progressive SIDE RESTART_INTERVAL
+//     prints a square photograph of noise
+//   jpeg_tool show FILE...
+//     prints a line for each file: a hash of its pixels, or "refused"
 #include <setjmp.h>
 #include <stdint.h>
 #include <stdio.h>
@@ -10,31 +11,30 @@
 
 #include <jpeglib.h>
 
-enum { WIDTH = 48, HEIGHT = 32 };
-
 static jmp_buf on_refusal;
 
 static void refuse(j_common_ptr jpeg) { longjmp(on_refusal, 1); }
 static void ignore_warning(j_common_ptr jpeg) {}
 
-static void make(int is_progressive, int restart_interval) {
+static void make(int is_progressive, int side, int restart_interval) {
   struct jpeg_error_mgr errors;
   struct jpeg_compress_struct jpeg = {.err = jpeg_std_error(&errors)};
   jpeg_create_compress(&jpeg);
   jpeg_stdio_dest(&jpeg, stdout);
-  jpeg.image_width = WIDTH;
-  jpeg.image_height = HEIGHT;
+  jpeg.image_width = side;
+  jpeg.image_height = side;
   jpeg.input_components = 3;
   jpeg.in_color_space = JCS_RGB;
   jpeg_set_defaults(&jpeg);
+  jpeg_set_quality(&jpeg, 98, TRUE);  // Long codes give the pixel data plenty of 0xff bytes.
   jpeg.restart_interval = restart_interval;
   if (is_progressive) jpeg_simple_progression(&jpeg);
 
   jpeg_start_compress(&jpeg, TRUE);
-  JSAMPLE pixels[3 * WIDTH];
+  JSAMPLE pixels[3 * side];
   JSAMPROW row = pixels;
-  while (jpeg.next_scanline < HEIGHT) {
-    for (int at = 0; at < 3 * WIDTH; at++) pixels[at] = rand();
+  while (jpeg.next_scanline < side) {
+    for (int at = 0; at < 3 * side; at++) pixels[at] = rand();
     jpeg_write_scanlines(&jpeg, &row, 1);
   }
 
@@ -70,7 +70,7 @@ static void show(FILE *file) {
 
 int main(int count, char **arguments) {
   if (strcmp(arguments[1], "make") == 0) {
-    make(strcmp(arguments[2], "progressive") == 0, atoi(arguments[3]));
+    make(strcmp(arguments[2], "progressive") == 0, atoi(arguments[3]), atoi(arguments[4]));
     return 0;
   }
 
