@@ -28,6 +28,7 @@
 13. When a deal with `--instructions` succeeds, every reviewer has the same, complete instructions.
 14. The instructions never take the place of a copy or a sheet.
 15. No recognized key or reviewer's folder is ever dealt as samples.
+16. Padding never spoils a JPEG that only lacks its end.
 
 ## Other rules
 - Every regular file in the tree that isn't a key is a sample, even an empty one or one with the same
@@ -51,8 +52,10 @@
 - A padded copy is larger than the largest sample, once any notes are stripped, by a quarter plus 4,096
   bytes. Its filler is random bytes and then zeros, and the number of zeros is drawn afresh for each
   copy, whatever its sample.
-- Filler that would spell or finish a label is drawn again. If the list leaves no filler that will do,
-  the deal fails and suggests `--exact`.
+- If a sample starts as a JPEG, whatever its extension, and can't be followed to its end marker, its
+  filler starts with 129 end markers, in place of as many bytes of zeros. There's no warning.
+- Filler that would spell or finish a label is drawn again. If the list leaves no filler that will do, or
+  those end markers would make a label, the deal fails and suggests `--exact`.
 - `--strip` knows .jpg, .jpeg, .png, .tif and .tiff, in any case. It can't be given with `--exact`.
 - A label in the original is reported first, then a key, then a file that can't be stripped, and then a
   label that appears once it's stripped. The key's checksum is always the original's.

@@ -45,6 +45,12 @@ has copies such as KMSLZTSN.jpg, and a grades.csv to fill in.
   copies one size, with different checksums. Other samples, and a mix of kinds, aren't padded, with a
   warning that their sizes can give repeats away. `--pad` refuses those instead, and `--exact` copies
   any samples byte for byte, with no warning.
+- **A JPEG that lacks its end marker, or stops partway through its pixel data, is padded safely.** Its
+  filler starts with end markers, so each copy opens and shows what the sample shows. That's tested with
+  libjpeg. **Padding can spoil a picture with other damage, or a PNG or a TIFF that's cut short,** since a
+  viewer may read the filler as part of it, and there's no warning. That includes a JPEG that's cut in a
+  long note after its first scan. Deal those with `--exact`, or let `--strip` hold back the ones that it
+  notices.
 - **Every padded copy is a quarter larger than the largest sample,** once that's stripped, plus 4,096
   bytes. So one huge picture among many small ones makes a huge deal. Deal it separately.
 - **A padded folder can be zipped,** if its pictures compress by a tenth at most. How far each copy
@@ -131,6 +137,10 @@ Proved of each file that's read from the tree:
 - If it's recognized as a key, or a label is found in it, it's held back and doesn't become a sample,
   whatever the options. Recognizing a key and finding a label are only tested.
 
+Proved of padding:
+- If a JPEG is found to lack its end, its filler starts with end markers. Finding that, and that its copy
+  then shows the same pixels, are only tested.
+
 Proved of stripping, for any file at all:
 - It never panics (crashes), and always ends. That doesn't limit its time or its memory, which are
   measured below.
@@ -164,7 +174,7 @@ Only tested:
 - That a list of labels in the wrong form is refused, and so is a tree that is or holds a reviewer's
   folder.
 - What stripping keeps, drops and refuses. That takes in that pictures which differ only in their notes
-  are stripped to the same bytes, and that the pixel data, colors and orientation stay. The tests
+  are stripped to the same bytes, and that the pixel data, colors and orientation stay. Those tests
   compare bytes, and decode no pixels.
 - That a deal warns of notes, and that large files which are built to waste time are stripped or
   refused quickly.

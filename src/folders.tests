@@ -83,7 +83,7 @@ test "a sample isn't copied if any filler would finish a label" {
   source = Source {
     ..source_of("N"),
     labels: Labels.parse(listed.join("\n")),
-    padding: Padding { size: 100, max_zeros: 50 },
+    padding: Padding { size: 1000, max_zeros: 500 },
   }
 
   expect write_one_copy(source) fails error.Error { .. }

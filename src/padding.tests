@@ -57,3 +57,25 @@ test "a decoder reads the same from a cut JPEG's copy as from the JPEG" (pixels:
     before += part
   }
 }
+
+test "a whole JPEG's filler is random from its first byte" (tail: List<u8>) {
+  whole = baseline("") + tail
+  if Labels.parse("placebo").find(whole) is not none { return }
+  expect Set.of(List.filled_by(8, _ => padded(whole)?.get(whole.size))).size > 1
+}
+
+// In UTF-8, half of the Arabic letters begin with an end marker's second byte.
+test "a label that starts in the end markers is drawn again without spoiling them" {
+  whole = baseline("")
+  list = List.filled_by(64, at => "{Char.of(u32(0x640 + at)) else panic("it's Arabic")}").join("\n")
+  for _ in 0..40 {
+    bytes = padded(whole[..whole.size - 2], list) else panic("there's filler that will do")
+    expect bytes[whole.size - 2..].starts_with(end_markers)
+    expect Labels.parse(list).find(bytes) is none
+  }
+}
+
+test "a cut JPEG isn't padded if its end marker would finish a label" {
+  whole = baseline("")
+  expect padded(concat([whole[..whole.size - 2], "l'Ha"]), "l'Haÿ") is none
+}

@@ -56,6 +56,18 @@ pub fn strip_part(part: [u8]) -> List<u8>? {
   write(Parts { ..read(part, _ => {}), orientation: none }).bytes catch _ { none }
 }
 
+// Whether the file starts as a JPEG, and can't be followed from there to an end marker. A thumbnail
+// or a comment may have the same two bytes, so looking for them wouldn't do.
+pub fn lacks_end(file: [u8]) -> Bool {
+  if not file.starts_with(start_of_image) { return false }
+  var at: Size = start_of_image.size
+  loop {
+    segment = segment_at(file, at) catch _ { return true }
+    if segment.marker == end_marker { return false }
+    at = segment.end
+  }
+}
+
 // `check` is given each of the segments that stay as they were stored.
 fn read(file: [u8], check: fn(Segment) fails Unstrippable) -> Parts {
   claim if succeeds { result.size() + 4 <= file.size }
