@@ -1399,3 +1399,39 @@ test "of two deals at once, neither takes the other's copies for samples" with s
     if read_file("key2.csv") is some(rows) { expect not rows.contains("round1/") }
   })
 }
+
+test "a label that's escaped by number holds a file back" with scenarios {
+  with_tool(() => {
+    pictures = [
+      "<x>plac&#233;bo</x>",
+      "&#65;&amp; PLAC&#xC9;BO",
+      "<x>&#112;lac&#x00e9;b&#0111;</x>",
+      "<x>R&#38;D&gt;lot</x>",
+      "<x>R&amp;D>lot</x>",
+      "with 2,4-dnp",
+      "<x>plac&#234;bo plac&#233bo</x>",
+      "&#99999999999999999999;&#xD800;&#;&#x",
+    ]
+    for at, picture in pictures { write_file("tablets/F1/{at + 1}.jpg", picture) }
+    write_file("labels", "placébo\nR&D>lot\n2,4-DNP\t\n")
+    expect run_command(second_round("tablets")) == CommandResult {
+      stdout: """
+        held back F1/1.jpg: it has "placébo" at byte 3
+        held back F1/2.jpg: it has "placébo" at byte 11
+        held back F1/3.jpg: it has "placébo" at byte 3
+        held back F1/4.jpg: it has "R&D>lot" at byte 3
+        held back F1/5.jpg: it has "R&D>lot" at byte 3
+        held back F1/6.jpg: it has "2,4-DNP" at byte 5
+        2 samples dealt, 6 held back, 0 skipped
+        {two_each}
+        """,
+    }
+  })
+}
+
+test "instructions with a label that's escaped by number reach no reviewer" with scenarios {
+  with_tool(() => {
+    write_file("scale.html", "<p>Grade each pl&#97;cebo from 1 to 5.</p>")
+    expect_unusable("scale.html", "it has placebo at byte 14")
+  })
+}
