@@ -126,6 +126,53 @@ test "however a phrase is typed or pasted, it's found however it's capitalized a
   expect found(listed, contents) == listed
 }
 
+type Zeros = Int where 0 <= it <= 400
+type Escape = plain | named | decimal(Zeros) | lower_hex(Zeros) | upper_hex(Zeros)
+
+fn in_xml(c: Char, escape: Escape) -> Text {
+  entities = Map.of_pairs([('&', "amp"), ('<', "lt"), ('>', "gt"), ('"', "quot"), ('\'', "apos")])
+  match escape {
+    :plain => "{c}"
+    :named => if entities.get(c) is some(name) { "&{name};" } else { "{c}" }
+    :decimal(zeros) => "&#{"0".repeat(zeros)}{Int(c)};"
+    :lower_hex(zeros) => "&#x{"0".repeat(zeros)}{Int(c).hex(1).lower_ascii()};"
+    :upper_hex(zeros) => "&#x{"0".repeat(zeros)}{Int(c).hex(1).upper_ascii()};"
+  }
+}
+
+type Escapes = List<Escape> where 1 <= it.size <= 12
+
+// Writes each character in the next of these ways, going round them.
+fn text_in_xml(text: Str, escapes: Escapes) -> Text {
+  chars = text.char_list()
+  List.filled_by(chars.size, at => in_xml(chars[at], escapes[at % escapes.size])).join("")
+}
+
+type Lead = Int where 0 <= it <= 700
+
+test "however XML writes each character, a label is found where it starts" (
+  escapes: Escapes,
+  lead: Lead,
+) {
+  (listed, stored) = each(
+    (each(phrases), each(phrases)),
+    (Text("g\u{e9}l\u{fc}le"), each(lower_forms + upper_forms)),
+    (Text("💊&#7"), Text("💊&#7")),
+  )
+  before = text_in_xml("x€<&".repeat(lead).first_bytes(lead), escapes)
+  contents = "{before}{text_in_xml(stored, escapes)} sugar &#115;ugar"
+  expect Labels.parse("sugar\n{listed}").find(contents)
+    == Finding { label: listed, offset: before.size }
+}
+
+test "a label that's still being written is found once its last byte is" (escapes: Escapes) {
+  labels = Labels.parse("placébo")
+  contents = "<x>{text_in_xml("placébo", escapes)}"
+  for checked in 0..contents.size by 1 + contents.size / 20 {
+    expect labels.find_after(contents, contents.size - 1 - checked) == (3, contents.size)
+  }
+}
+
 const windows_phrases: List<Text> = [
   "œuf–šarže & l’haÿ",
   "Œuf–šarže & l’haÿ",
@@ -210,6 +257,34 @@ test "matches a plain search" (first: Word, others: List<Word>, letters: List<Le
   contents = spelled(letters)
   offsets = listed.filter_map(label => contents.lower_ascii().find_bytes(label.lower_ascii()))
   expect Labels.parse(listed.join("\n")).find(contents)?.offset == offsets.min()
+}
+
+// Pieces of text that make labels, escapes and near misses, with what each means in XML.
+table Piece | stored: Str     | meaning: Str {
+  a         | "a"             | "a"
+  b         | "B"             | "B"
+  decimal_a | "&#65;"         | "A"
+  hex_b     | "&#x062;"       | "b"
+  wide      | "&#x20AC;"      | "€"
+  ampersand | "&amp;"         | "&"
+  lone      | "&"             | "&"
+  unclosed  | "&#97 "         | "&#97 "
+  unknown   | "&eacute;"      | "&eacute;"
+  twice     | "&amp;#97;"     | "&#97;"
+  too_high  | "&#4294967393;" | "&#4294967393;"
+}
+
+test "matches a plain search of what the XML means" (word: Word, pieces: List<Piece>) {
+  label = "b{spelled(word)}"
+  start = pieces.map(piece => piece.meaning).join("").lower_ascii().find_bytes(label.lower_ascii())
+  var offset: Int? = none, stored = "", meant = 0
+  for piece in pieces {
+    if start == meant { offset = stored.size }
+    stored.add(piece.stored)
+    meant += piece.meaning.size
+  }
+
+  expect Labels.parse(label).find(stored)?.offset == offset
 }
 
 test "a label is found whatever is around it" (label: Text, before: List<u8>, after: List<u8>) {

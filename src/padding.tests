@@ -79,3 +79,11 @@ test "a cut JPEG isn't padded if its end marker would finish a label" {
   whole = baseline("")
   expect padded(concat([whole[..whole.size - 2], "l'Ha"]), "l'Haÿ") is none
 }
+
+test "filler doesn't finish an escaped label that a picture ends with the start of" {
+  zeros = "0".repeat(500)
+  label = each("plac&#233;bo", "&#x{zeros}70;lacébo", "placéb&#{zeros}111;")
+  var bytes = concat([label, "filler"])
+  expect redraw_labels(edit bytes, label.size - 1, Labels.parse("placébo"))
+  expect not bytes.lower_ascii().starts_with(label)
+}
