@@ -29,6 +29,7 @@
 14. The instructions never take the place of a copy or a sheet.
 15. No recognized key or reviewer's folder is ever dealt as samples.
 16. Padding never spoils a JPEG that only lacks its end.
+17. A listed label holds a file back however XML escapes it in UTF-8.
 
 ## Other rules
 - Every regular file in the tree that isn't a key is a sample, even an empty one or one with the same
@@ -40,6 +41,9 @@
   as it's listed, all lower, all upper, or with a capital on its first word or on each, with its
   accents composed or not. It also matches as XMP escapes it, as in `R&amp;D`, and as it looks in the
   list, without any invisible characters and with plain, single spaces.
+- In UTF-8, any of a label's characters may also be written as a decimal or hex escape, with any leading
+  zeros, or as one of XML's five named ones, in any mix and with the escape's own letters in any case. An
+  escape needs its semicolon, and is read just once. The byte that's reported is where the match starts.
 - The list of labels is UTF-8 and can't be empty. Blank lines, and any kind of space or tab around a
   label, are ignored. A line ends with LF, CR LF or CR. The digits around a comma have to be 0 to 9.
 - An option can't be given twice, so several lists of labels have to be joined into one.

@@ -63,6 +63,9 @@ has copies such as KMSLZTSN.jpg, and a grades.csv to fill in.
 - **The search for labels reads the bytes as they're stored.** So it doesn't see a label that's
   photographed, is in compressed notes or a compressed profile, or has an unusual mix of capitals
   outside ASCII.
+- **It also reads XML's escapes in UTF-8,** such as `plac&#233;bo`, `plac&#xE9;bo` and `R&amp;D`, in any
+  mix. Other escapes, such as `&eacute;`, aren't seen, and nor is a letter that's escaped by number in
+  UTF-16.
 - **Keep `--key` and `--out` out of reviewers' folders.** A deal refuses either one at any depth in a
   folder that directly holds both a grades.csv and a file that's named like a copy. The top of an
   earlier deal, such as round1, is allowed. The rule can't recognize a folder that can't be listed, or

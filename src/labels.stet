@@ -1,11 +1,17 @@
 // The labels that would reveal a sample's formula, and the search for them in a file's bytes.
 import unicode
 import extra/multi_search
+import ./escapes
 
 // One run of bytes that a label may be stored as.
 data Spelling { label: Text, bytes: List<u8> }
 
-pub type Labels { spellings: List<Spelling>, longest: Int, searcher: multi_search.Searcher }
+type Search { spellings: List<Spelling>, longest: Int, searcher: multi_search.Searcher }
+
+// One search is of a file's bytes as they're stored, and the other of what its escapes stand for.
+pub type Labels { stored: Search, unescaped: Search }
+
+data Match { label: Text, start: Int, end: Int }
 
 // A label, and the offset in a file at which it starts.
 pub data Finding { label: Text, offset: Int }
@@ -49,33 +55,68 @@ fn is_plain(line: Str) -> Bool {
 }
 
 fn Labels.of(listed: [Text]) -> Labels {
-  var spellings = List<Spelling>()
+  var stored = List<Spelling>(), unescaped = List<Spelling>()
   for label in listed {
-    for bytes in spellings_of(label) { spellings.push(Spelling { label, bytes }) }
+    forms = forms_of(label)
+    for bytes in spellings_of(forms) { stored.push(Spelling { label, bytes }) }
+    for form in forms { unescaped.push(Spelling { label, bytes: form.bytes }) }
   }
 
+  Labels { stored: Search.of(stored), unescaped: Search.of(unescaped) }
+}
+
+fn Search.of(take spellings: List<Spelling>) -> Search {
   needles = spellings.map(spelling => spelling.bytes[..])
   searcher = multi_search.compile(needles, :first, ignore_case: true) else fail BadList.too_large
   longest = needles.map(needle => needle.size).max() else 0
-  Labels { spellings, longest, searcher }
+  Search { spellings, longest, searcher }
+}
+
+fn Search.find(self, contents: [u8], from: Int) -> Match? {
+  found = try @searcher.find(contents, from)
+  Match { label: @spellings[found.index].label, start: found.start, end: found.end }
 }
 
 // Returns the first label in the bytes, if there is one.
 pub fn Labels.find(self, contents: [u8]) -> Finding? {
-  found = try @searcher.find(contents, 0)
-  Finding { label: @spellings[found.index].label, offset: found.start }
+  found = try @find_from(contents, 0)
+  Finding { label: found.label, offset: found.start }
 }
 
 // Returns where the first label starts and ends, for bytes in which none ends by `checked`.
 pub fn Labels.find_after(self, contents: [u8], checked: Int) -> (Int, Int)? {
-  found = try @searcher.find(contents, max(checked - @longest, 0))
+  found = try @find_from(contents, escapes.back_up(contents, checked, @stored.longest))
   (found.start, found.end)
 }
 
+fn Labels.find_from(self, contents: [u8], from: Int) -> Match? {
+  stored = @stored.find(contents, from)
+  @find_escaped(contents, from, before: stored?.start else contents.size) else stored
+}
+
+// Returns the first label with an escape in it that starts in from..before. A file may be huge and
+// seldom has an escape, so this unescapes just a small part around each.
+fn Labels.find_escaped(self, contents: [u8], from: Int, before: Int) -> Match? {
+  longest = @unescaped.longest
+  step = longest + 256  // A part is for the labels that start in this many of its bytes.
+  var at = from
+  while escapes.find(contents, at, min(before + longest, contents.size)) is some(escape) {
+    part = escapes.unescape(contents, max(escape - longest, at), step + longest)
+    if @unescaped.find(part.bytes, 0) is some(found) and found.start < step {
+      (start, end) = (part.offsets[found.start], part.offsets[found.end])
+      return if start < before { Match { ..found, start, end } } else { none }
+    }
+
+    at = try part.offsets.get(step)
+  }
+
+  none
+}
+
 // Exif, XMP and PNG's text between them use all of these encodings.
-fn spellings_of(label: Str) -> List<List<u8>> {
+fn spellings_of(forms: [Text]) -> List<List<u8>> {
   var spellings = List<List<u8>>()
-  for form in forms_of(label) {
+  for form in Set.of(forms + forms.flat_map(text => as_in_xmp(text))) {
     var units = List<u16>()
     units.extend_utf16(form)
     spellings.push_unique(copy form.bytes)
@@ -102,11 +143,10 @@ fn in_single_bytes(text: Str) -> List<u8>? {
 }
 
 // Returns the texts that a file may have for this label.
-fn forms_of(label: Str) -> Set<Text> {
+fn forms_of(label: Str) -> List<Text> {
   typed = [Text(label), as_seen(label)].filter(text => not text.is_empty())
   cased = Set.of(typed.flat_map(text => cases_of(text))).keys()
-  accented = Set.of(cased.flat_map(text => [text, unicode.nfc(text), unicode.nfd(text)])).keys()
-  Set.of(accented + accented.flat_map(text => as_in_xmp(text)))
+  Set.of(cased.flat_map(text => [text, unicode.nfc(text), unicode.nfd(text)])).keys()
 }
 
 // A label that was pasted into the list may have invisible marks or no-break spaces.
@@ -141,7 +181,8 @@ fn capitalized(lower: Str, every_word: Bool) -> Text {
   text
 }
 
-// XMP is XML, and the programs that write it differ in which quotes they escape.
+// XMP is XML, and the programs that write it differ in which quotes they escape. `find_escaped`
+// only reads UTF-8, so the other encodings rely on these.
 fn as_in_xmp(text: Str) -> List<Text> {
   escaped = text.replace("&", "&amp;").replace("<", "&lt;").replace(">", "&gt;")
   quoted = escaped.replace("\"", "&quot;")

@@ -21,12 +21,14 @@ for path, contents in clean.items():
     write(f"tablets/{path}", contents)
 
 write("tablets/f0/labeled.jpg", bytes(30_000_000) + "FORMULA-0999".encode("utf-16-le"))
+write("tablets/f0/escaped.jpg", b"&#70;&&amp;" * 2_000_000 + b"&#" + b"0" * 8_000_000 + b"70;ormula-0999")
 write("./labels.txt", "".join(f"Formula-{n:04}\n" for n in range(1000)).encode())
 
 arguments = "deal tablets --out out --key key.csv --labels labels.txt --reviews 3 --repeats 50"
 arguments += " --exact"  # Padded to the size of the big file, the copies would take a terabyte.
 report = subprocess.check_output([PROGRAM, *arguments.split(), "--reviewers", ",".join(REVIEWERS)])
-assert b"10,001 samples dealt, 1 held back" in report, report
+assert b"10,001 samples dealt, 2 held back" in report, report
+assert b"escaped.jpg: it has Formula-0999 at byte 22000000" in report, report
 
 
 # Each reviewer's grade is the size and the start of the copy, so it shows which sample it was for.
