@@ -141,7 +141,7 @@ Proved of each file that's read from the tree:
   whatever the options. Recognizing a key and finding a label are only tested.
 
 Proved of padding:
-- If a JPEG is found to lack its end, its filler starts with end markers. Finding that, and that its copy
+- If a JPEG is found to lack its end, its filler starts with an end marker. Finding that, and that its copy
   then shows the same pixels, are only tested.
 
 Proved of stripping, for any file at all:

@@ -13,7 +13,7 @@ const max_tries = 10_000
 // A decoder that runs off the end of a JPEG is given end markers, so filler that starts with them
 // changes nothing that it shows. A file that's cut in a table between two scans still opens, and
 // takes up to 256 of these bytes for the rest of the table.
-const end_markers: List<u8> = List.filled(129, concat([[0xff, 0xd9]])).join([])
+const end_markers: List<u8> = [u8(0xff), 0xd9].repeat(129)
 
 // Whether programs that read this kind of file ignore what comes after its end.
 pub fn suits(extension: Str) -> Bool { extension is ".jpg" | ".png" | ".tif" }
@@ -51,7 +51,7 @@ pub fn Padding.pad(self, picture: [u8], labels: Labels) -> List<u8>? {
   require @has_room_for(picture.size)
   claim if result is some(bytes) { bytes.size == @size and bytes.starts_with(picture) }
   claim if result is some(bytes) and jpeg.lacks_end(picture) {
-    bytes[picture.size..].starts_with(end_markers)
+    bytes[picture.size..].starts_with(end_markers) and bytes.be16(picture.size) == 0xffd9
   }
 
   ending: [u8] = if jpeg.lacks_end(picture) { end_markers } else { [] }

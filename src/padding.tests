@@ -10,7 +10,7 @@ fn padded(picture: [u8], list: Str = "placebo") -> List<u8>? {
 // Returns all that a decoder reads of a JPEG. Past the end of a file, it's given end markers, as
 // libjpeg is.
 fn as_decoded(file: [u8]) -> List<u8> {
-  stream = concat([file, List.filled(200, [u8(0xff), 0xd9]).flat_map(marker => copy marker[..])])
+  stream = concat([file, [u8(0xff), 0xd9].repeat(200)])
   var at = 2
   while stream.slice(at, at + 2) is some([first, second]) {
     if first != 0xff or second is 0 | 0xd0..=0xd7 | 0xff {
