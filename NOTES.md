@@ -1,12 +1,7 @@
 # Notes
 
 ## Open questions
-- **May the instructions have a listed label?** They may not, since rule 2 covers any file. So a scale
-  that says "some of these tablets are a placebo" fails the deal if `placebo` is listed, and has to be
-  reworded.
-- **May the instructions be kept in the labeled tree?** They may not, since every file there is a sample,
-  and one that went to every reviewer under its own name would break rules 1 and 3. Leaving it out of
-  the samples instead would let a slip in the path take a photograph out of the study.
+None.
 
 ## Rules that must always hold
 1. Each sample goes to exactly the requested number of different reviewers.
