@@ -5,26 +5,25 @@ None.
 
 ## Rules that must always hold
 1. Each sample goes to exactly the requested number of different reviewers.
-2. A file that contains a listed label reaches no reviewer, and no copy has one in its filler.
+2. A file that contains a listed label reaches no reviewer, however XML escapes the label in UTF-8, and
+   no copy has one in its filler.
 3. No copy links back to an original or to its own repeat: not as a link on the disk, and not by its
-   name, times, mode or place in any order.
+   name, times, mode or place in any order. Unless the deal was given `--exact` or warned of sizes, its
+   size and its checksum don't pair it with its repeat either.
 4. The sets are balanced: no reviewer has two samples more than another, of any folder or in all.
 5. A grade is never put against the wrong sample, and never dropped without a word.
 6. No reviewer's folder appears until it's complete and its key is safely saved, out of the reviewers'
    reach.
 7. The originals, an earlier deal and an earlier key are never changed.
-8. No key or new deal is ever left in a reviewer's folder, whichever deal made that folder.
-9. Unless the deal was given `--exact` or warned of sizes, no copy's size or checksum pairs it with its
-   repeat.
-10. With `--strip`, no sample's note reaches a reviewer: two pictures that differ only in their notes
-    are stripped to the same bytes.
-11. A stripped copy shows the same pixels as its sample, in the same colors and the same way up.
-12. No file, however damaged, makes the stripping crash, hang or fill the memory.
-13. When a deal with `--instructions` succeeds, every reviewer has the same, complete instructions.
-14. The instructions never take the place of a copy or a sheet.
-15. No recognized key or reviewer's folder is ever dealt as samples.
-16. Padding never spoils a JPEG that only lacks its end.
-17. A listed label holds a file back however XML escapes it in UTF-8.
+8. No key or new deal is ever left in a reviewer's folder, whichever deal made that folder, and no
+   recognized key or reviewer's folder is ever dealt as samples.
+9. With `--strip`, no sample's note reaches a reviewer: two pictures that differ only in their notes
+   are stripped to the same bytes.
+10. A stripped copy shows the same pixels as its sample, in the same colors and the same way up, and
+    padding never spoils a JPEG that only lacks its end.
+11. No file, however damaged, makes the stripping crash, hang or fill the memory.
+12. When a deal with `--instructions` succeeds, every reviewer has the same, complete instructions. They
+    never take the place of a copy or a sheet.
 
 ## Other rules
 - Every regular file in the tree that isn't a key is a sample, even an empty one or one with the same
@@ -63,7 +62,7 @@ None.
   can't be stripped isn't counted. Nor is a bare orientation, the order of a picture's parts, or a zero
   that puts a part of a TIFF at an even offset.
 - An orientation is written in one form, and left out if it's upright or isn't from 1 to 8. It comes
-  from the first Exif that has one, and damage in the rest of that Exif doesn't matter.
+  from the first Exif that has one. Damage in the rest of that Exif can lose it, if the damage comes first.
 - An extended sequential JPEG counts as baseline. A lossless, hierarchical or arithmetic one is held
   back, as is one with stray bytes between its segments, or without a table or a piece of its profile.
   After the first scan, even Exif, a profile, or a JFIF or Adobe header is a note. So are Adobe's flags.
@@ -101,8 +100,6 @@ None.
   it over. A copy's extension is all that follows the first dot, and a folder is never a sheet or a copy.
 - The labeled tree's own path is followed through links to see whether it's a reviewer's folder, and the
   error gives the folder's real path. A tree that's only inside a reviewer's folder may be dealt.
-- A folder with no copy or no sheet isn't recognized as a reviewer's. The owner has accepted that, and
-  that a zip blurs how well a picture compresses without hiding it.
 - `--out` and `--key` are checked against reviewers' folders before anything is printed, and again
   before the key is saved. If a path comes to lead into one only during the deal, the files that were
   held back or skipped have already been listed, and the copies are then removed.
@@ -114,7 +111,8 @@ None.
   It removes its own copies, and may leave their empty folder.
 - A sheet needs the columns `code` and `grade`, and may have others. Its header decides whether
   commas, semicolons, tabs or bars separate them. A grade is any text. A repeat agrees if its two
-  grades are the same apart from case.
+  grades are the same in lower case, so `Whole` agrees with `whole`, but `GROSS` doesn't with `groß`.
 - The same grade may be returned twice. An unknown code, or two different grades for one code, stops
   `unblind` before it prints anything.
-- In the results, a cell that a spreadsheet would run as a formula gets a `'` in front.
+- In the results, a cell that a spreadsheet would run as a formula gets a `'` in front. One can also go
+  inside a cell, after a comma, a semicolon, a tab or a line break, if what follows looks like a formula.

@@ -12,7 +12,7 @@ pub type Orientation = u16 where 1 <= it <= 8
 // A picture with no orientation is shown like this, so it's never written.
 pub const upright: Orientation = 1
 
-// Damage only matters if it comes before the orientation, and then viewers find none either.
+// Damage that comes before the orientation can lose it, though a viewer may still find it.
 pub fn orientation_in(block: [u8]) -> Orientation? {
   {
     file = tags.open(block)
