@@ -16,8 +16,22 @@ import ./pictures/examples {
 }
 
 const clean_samples: List<Text> = ["in/a/1.jpg", "in/a/2.jpg", "in/b/1.JPG"]
-const places = "in --out out --key key.csv --labels labels"
-const usual_deal = "deal {places} --reviewers ann,bob,cy --reviews 2 --repeats 1"
+
+// Returns the arguments of a deal. With `repeats: none`, they leave that option out.
+fn deal_args(
+  tree: Str = "in",
+  out: Str = "out",
+  key: Str = "key.csv",
+  labels: Str = "labels",
+  reviewers: Str = "ann,bob",
+  reviews: Int = 1,
+  repeats: Int? = 0,
+  options: Str = "",
+) -> Text {
+  repeats_option = if repeats is some(count) { "--repeats {count}" } else { "" }
+  "deal {tree} --out {out} --key {key} --labels {labels} --reviewers '{reviewers}' "
+    + "--reviews {reviews} {repeats_option} {options}"
+}
 
 fn with_tool(scene: fn()) {
   scenarios.run(main, autostart: false, () => {
@@ -69,10 +83,11 @@ fn expect_refusal(arguments: Str, exit_code: Int, message: Str) {
 
 test "a deal gives each clean sample to two reviewers, under the codes in its key" with scenarios {
   with_tool(() => {
-    expect run_command(usual_deal) == CommandResult {
-      stdout: "held back b/2.jpg: it has placebo at byte 11\n"
-        + "3 samples dealt, 1 held back, 0 skipped\nann: 3 copies\nbob: 3 copies\ncy: 3 copies\n",
-    }
+    expect run_command(deal_args(reviewers: "ann,bob,cy", reviews: 2, repeats: 1))
+      == CommandResult {
+        stdout: "held back b/2.jpg: it has placebo at byte 11\n"
+          + "3 samples dealt, 1 held back, 0 skipped\nann: 3 copies\nbob: 3 copies\ncy: 3 copies\n",
+      }
 
     for reviewer in ["ann", "bob", "cy"] { expect_whole_set(reviewer) }
     rows = saved_key()
@@ -141,8 +156,13 @@ test "the folders of any study are balanced, have their repeats and match the ke
     paths = write_study(batches)
     names = List.filled_by(reviewers, number => "r{number}")
     reviews = min(wanted, reviewers)
-    command = "deal study --out out --key key.csv --labels labels --reviewers {names.join(",")} "
-      + "--reviews {reviews} --repeats {repeats} --exact"
+    command = deal_args(
+      "study",
+      reviewers: names.join(","),
+      reviews: reviews,
+      repeats: repeats,
+      options: "--exact",
+    )
     if paths.size * reviews / reviewers < repeats {
       expect_refusal(command, 1, "--repeats is too high")
       return
@@ -169,12 +189,6 @@ test "the folders of any study are balanced, have their repeats and match the ke
 fn write_tablets(extension: Str) {
   write_file("tablets/active/1{extension}", "one")
   write_file("tablets/placebo/1{extension}", "second")
-  write_file("labels.txt", "placebo\n")
-}
-
-fn tablets_deal(out: Str, key_path: Str, reviewers: Str = "ann,bob") -> Text {
-  "deal tablets --out {out} --key {key_path} --labels labels.txt --reviewers {reviewers} "
-    + "--reviews 1 --repeats 0"
 }
 
 test "the only active photograph reaches each reviewer's folder in some deal" with scenarios {
@@ -183,10 +197,11 @@ test "the only active photograph reaches each reviewer's folder in some deal" wi
     write_file("tablets/placebo/2.jpg", "the third")
     var folders = Set<Text>()
     for round in 0..60 {
-      expect run_command(tablets_deal("round{round}", "key{round}.csv", "ann,bob,cy"))
-        == CommandResult {
-          stdout: "3 samples dealt, 0 held back, 0 skipped\nann: 1 copy\nbob: 1 copy\ncy: 1 copy\n",
-        }
+      deal =
+        deal_args("tablets", out: "round{round}", key: "key{round}.csv", reviewers: "ann,bob,cy")
+      expect run_command(deal) == CommandResult {
+        stdout: "3 samples dealt, 0 held back, 0 skipped\nann: 1 copy\nbob: 1 copy\ncy: 1 copy\n",
+      }
 
       for name in ["ann", "bob", "cy"] {
         for path in files_below("round{round}/{name}/") {
@@ -202,10 +217,10 @@ test "the only active photograph reaches each reviewer's folder in some deal" wi
 test "a file with a label in Windows-1252 is held back" with scenarios {
   with_tool(() => {
     write_tablets(".jpg")
-    write_file("labels.txt", "Formula–A\nŒstradiol\n")
+    write_file("labels", "Formula–A\nŒstradiol\n")
     write_file("tablets/active/2.jpg", "\u{8c}stradiol")  // Its bytes begin C2 8C.
     write_file("tablets/active/3.jpg", concat(["Formula", [0x96], "A"]))
-    expect run_command(tablets_deal("round1", "key.csv") + " --exact") == CommandResult {
+    expect run_command(deal_args("tablets", options: "--exact")) == CommandResult {
       stdout: """
         held back active/2.jpg: it has "Œstradiol" at byte 1
         held back active/3.jpg: it has "Formula–A" at byte 0
@@ -222,11 +237,13 @@ test "what's skipped is reported, and reaches no reviewer" with scenarios {
   with_tool(() => {
     write_file("in/a/.notes", "a is the placebo")
     make_link("labels", "in/link.jpg")
-    expect run_command(usual_deal).stdout.lines()[1..4] == [
-      "skipped a/.notes: it's hidden",
-      "skipped link.jpg: it isn't a regular file",
-      "3 samples dealt, 1 held back, 2 skipped",
-    ]
+    expect run_command(deal_args(reviewers: "ann,bob,cy", reviews: 2, repeats: 1)).stdout
+        .lines()[1..4]
+      == [
+        "skipped a/.notes: it's hidden",
+        "skipped link.jpg: it isn't a regular file",
+        "3 samples dealt, 1 held back, 2 skipped",
+      ]
     for reviewer in ["ann", "bob", "cy"] { expect_whole_set(reviewer) }
   })
 }
@@ -234,7 +251,8 @@ test "what's skipped is reported, and reaches no reviewer" with scenarios {
 test "mixed extensions are dropped" with scenarios {
   with_tool(() => {
     write_file("in/b/3.png", "picture")
-    expect run_command(usual_deal).stderr.contains("the copies have none")
+    expect run_command(deal_args(reviewers: "ann,bob,cy", reviews: 2, repeats: 1)).stderr
+      .contains("the copies have none")
     for row in saved_key() {
       expect read_file("out/{row.reviewer}/{row.code}") is not none
     }
@@ -244,7 +262,9 @@ test "mixed extensions are dropped" with scenarios {
 test "padded copies are all one size, and no two are alike" with scenarios {
   with_tool(() => {
     write_file("in/b/3.jpg", "picture in/b/3.jpg".pad_end(100))
-    expect run_command("{usual_deal} --pad").exit_code == 0
+    expect run_command(
+      deal_args(reviewers: "ann,bob,cy", reviews: 2, repeats: 1, options: "--pad")
+    ).exit_code == 0
     var seen = Set<List<u8>>()
     for row in saved_key() {
       bytes = read_file_bytes("out/{row.reviewer}/{row.code}.jpg") else panic("a copy is missing")
@@ -265,7 +285,7 @@ fn dealt_copies(folder: Str) -> List<List<u8>> {
 test "without being asked, a deal gives a repeat's size to every copy" with scenarios {
   with_tool(() => {
     write_tablets(".png")
-    deal = tablets_deal("round1", "key.csv", "ann").replace("--repeats 0", "--repeats 1")
+    deal = deal_args("tablets", out: "round1", reviewers: "ann", repeats: 1)
     expect run_command(deal).exit_code == 0
     expect Set.of(dealt_copies("round1/").map(bytes => bytes.size)).size == 1
   })
@@ -286,8 +306,7 @@ test "copies are one size and all differ, unless they're exact by request or wit
     (shoot, option, repeats) = (each(Shoot.all), each("", "--pad", "--exact"), each(0..=2))
     write_file("study/a/1{shoot.one}", "one")
     write_file("study/b/1{shoot.other}", "second")
-    deal = "deal study --out out --key key.csv --labels labels --reviewers ann,bob --reviews 2 "
-      + "--repeats {repeats} {option}"
+    deal = deal_args("study", reviews: 2, repeats: repeats, options: option)
     if option == "--pad" and not shoot.can_pad {
       expect_refusal(deal, 1, "--pad needs")
       return
@@ -315,41 +334,41 @@ test "copies are one size and all differ, unless they're exact by request or wit
 test "filler doesn't finish a label that a sample ends with the start of" with scenarios {
   with_tool(() => {
     write_tablets(".jpg")
-    write_file("labels.txt", "Lot7\n")
+    write_file("labels", "Lot7\n")
     write_file("tablets/active/1.jpg", "L\0o\0t\07")
     write_file("tablets/placebo/1.jpg", "a longer picture")
-    expect run_command(tablets_deal("round1", "key.csv")).exit_code == 0
+    expect run_command(deal_args("tablets", out: "round1")).exit_code == 0
     for bytes in dealt_copies("round1/") { expect not bytes.contains("L\0o\0t\07\0") }
   })
 }
 
 test "copies can't be both padded and exact" with scenarios {
   with_tool(() => {
-    expect_refusal("{usual_deal} --pad --exact", 2, "--pad and --exact")
+    expect_refusal(deal_args(options: "--pad --exact"), 2, "--pad and --exact")
   })
 }
 
 test "only pictures are padded" with scenarios {
   with_tool(() => {
     write_file("in/b/3.csv", "1,2")
-    expect_refusal("{usual_deal} --pad", 1, "--pad needs")
+    expect_refusal(deal_args(options: "--pad"), 1, "--pad needs")
   })
 }
 
 test "a deal that can't be made is refused" with scenarios {
   with_tool(() => {
-    expect_refusal("deal {places} --reviewers ann,bob --reviews 3", 2, "more than the number")
-    expect_refusal("deal {places} --reviewers ann,bob --reviews 0", 2, "--reviews")
-    expect_refusal("deal {places} --reviewers 'ann, Ann' --reviews 2", 2, "someone twice")
+    expect_refusal(deal_args(reviews: 3), 2, "more than the number")
+    expect_refusal(deal_args(reviews: 0), 2, "--reviews")
+    expect_refusal(deal_args(reviewers: "ann, Ann", reviews: 2), 2, "someone twice")
     for name in ["", "..", "a/b"] {
-      expect_refusal("deal {places} --reviewers ann,{name} --reviews 1", 2, "a reviewer's name")
+      expect_refusal(deal_args(reviewers: "ann,{name}"), 2, "a reviewer's name")
     }
 
-    expect_refusal("deal {places} --reviewers ann,bob --reviews 1", 1, "gets only 1 of")
+    expect_refusal(deal_args(repeats: none), 1, "gets only 1 of")
     write_file("labels", "picture")
-    expect_refusal(usual_deal, 1, "no sample to deal")
+    expect_refusal(deal_args(), 1, "no sample to deal")
     write_file("labels", "")
-    expect_refusal(usual_deal, 1, "lists no label")
+    expect_refusal(deal_args(), 1, "lists no label")
   })
 }
 
@@ -357,18 +376,18 @@ test "an option that's given twice is refused, so that neither is ignored" with 
   with_tool(() => {
     write_file("more", "formula-a\n")
     again = each("--labels more", "--reviewers dee,eve", "--reviews 1", "--key other.csv")
-    expect_refusal("{usual_deal} {again}", 2, "was given twice")
+    expect_refusal(deal_args(options: again), 2, "was given twice")
   })
 }
 
 test "a deal replaces nothing, and keeps its key and its folders apart" with scenarios {
   with_tool(() => {
-    expect_refusal(usual_deal.replace("key.csv", "out/key.csv"), 1, "inside --out")
-    expect_refusal(usual_deal.replace("key.csv", "in/key.csv"), 1, "inside the labeled tree")
-    expect_refusal(usual_deal.replace("--out out", "--out in/a/out"), 1, "inside the labeled tree")
-    expect run_command(usual_deal).exit_code == 0
-    expect_refusal(usual_deal.replace("key.csv", "other.csv"), 1, "exists")
-    expect_refusal(usual_deal.replace("--out out", "--out other"), 1, "exists")
+    expect_refusal(deal_args(key: "out/key.csv"), 1, "inside --out")
+    expect_refusal(deal_args(key: "in/key.csv"), 1, "inside the labeled tree")
+    expect_refusal(deal_args(out: "in/a/out"), 1, "inside the labeled tree")
+    expect run_command(deal_args(reviewers: "ann,bob,cy", reviews: 2, repeats: 1)).exit_code == 0
+    expect_refusal(deal_args(key: "other.csv"), 1, "exists")
+    expect_refusal(deal_args(out: "other"), 1, "exists")
   })
 }
 
@@ -386,7 +405,7 @@ test "a link into a folder that the deal will make can't put the key there" with
       ("out/.unfinished/ann", "later/key.csv"),
     )
     make_link(system.any_path(target), "later")
-    expect_refusal(usual_deal.replace("key.csv", key_path), 1, "inside --out")
+    expect_refusal(deal_args(key: key_path), 1, "inside --out")
     expect not has_folder("out")
   })
 }
@@ -395,19 +414,17 @@ test "a link can't put the key or the copies in the labeled tree, or in each oth
   with_tool(() => {
     make_link("in/a", "inner")
     make_link(".", "here")
-    expect_refusal(usual_deal.replace("key.csv", "inner/key.csv"), 1, "inside the labeled tree")
-    expect_refusal(usual_deal.replace("--out out", "--out inner/out"), 1, "inside the labeled tree")
-    expect_refusal(usual_deal.replace("key.csv", "here/out/key.csv"), 1, "inside --out")
-
-    through_link = usual_deal.replace("deal in", "deal inner")
-    expect_refusal(through_link.replace("key.csv", "in/a/key.csv"), 1, "inside the labeled tree")
+    expect_refusal(deal_args(key: "inner/key.csv"), 1, "inside the labeled tree")
+    expect_refusal(deal_args(out: "inner/out"), 1, "inside the labeled tree")
+    expect_refusal(deal_args(key: "here/out/key.csv"), 1, "inside --out")
+    expect_refusal(deal_args("inner", key: "in/a/key.csv"), 1, "inside the labeled tree")
   })
 }
 
 test "--out and --key aren't new if they're links, even to nothing" with scenarios {
   with_tool(() => {
     make_link("elsewhere", each("out", "key.csv"))
-    expect_refusal(usual_deal, 1, "exists")
+    expect_refusal(deal_args(), 1, "exists")
     expect not has_folder("elsewhere")
   })
 }
@@ -415,7 +432,13 @@ test "--out and --key aren't new if they're links, even to nothing" with scenari
 test "--out and --key may be reached through a link" with scenarios {
   with_tool(() => {
     make_link(".", "here")
-    linked = usual_deal.replace("--out out --key key.csv", "--out here/out --key here/key.csv")
+    linked = deal_args(
+      out: "here/out",
+      key: "here/key.csv",
+      reviewers: "ann,bob,cy",
+      reviews: 2,
+      repeats: 1,
+    )
     expect run_command(linked).exit_code == 0
     for reviewer in ["ann", "bob", "cy"] { expect_whole_set(reviewer) }
   })
@@ -441,29 +464,30 @@ test "a key or a deal can be in the top of an earlier deal, but not below it" wi
     write_file("round1/ann/grades.csv", "code,grade\nKMSLZTSN,\n")
     write_file("round1/ann/more/notes.txt", "mine\n")
     write_file("round1/grades.csv", "code,grade\nKMSLZTSN,2\n")
-    expect_kept_out(tablets_deal("round2", "round1/ann/key2.csv"), "round1/ann")
-    expect_kept_out(tablets_deal("round1/ann/more/round2", "key2.csv"), "round1/ann")
-    expect run_command(tablets_deal("round2", "round1/key2.csv")) == CommandResult {
-      stdout: "2 samples dealt, 0 held back, 0 skipped\nann: 1 copy\nbob: 1 copy\n",
-    }
+    expect_kept_out(deal_args("tablets", out: "round2", key: "round1/ann/key2.csv"), "round1/ann")
+    expect_kept_out(
+      deal_args("tablets", out: "round1/ann/more/round2", key: "key2.csv"),
+      "round1/ann",
+    )
+    expect run_command(deal_args("tablets", out: "round2", key: "round1/key2.csv"))
+      == CommandResult {
+        stdout: "2 samples dealt, 0 held back, 0 skipped\nann: 1 copy\nbob: 1 copy\n",
+      }
 
-    expect_kept_out(tablets_deal("round3", "round2/bob/key3.csv"), "round2/bob")
-    expect run_command(tablets_deal("round2/round3", "key3.csv")).exit_code == 0
+    expect_kept_out(deal_args("tablets", out: "round3", key: "round2/bob/key3.csv"), "round2/bob")
+    expect run_command(deal_args("tablets", out: "round2/round3", key: "key3.csv")).exit_code == 0
   })
 }
 
 // Returns a deal that puts either its key or its folders in this folder.
 fn each_deal_into(folder: Str) -> Text {
-  each(
-    usual_deal.replace("key.csv", "{folder}/new"),
-    usual_deal.replace("out out", "out {folder}/new"),
-  )
+  each(deal_args(key: "{folder}/new"), deal_args(out: "{folder}/new"))
 }
 
 test "however a place in a dealt folder is named, nothing is put there" with scenarios {
   with_tool(() => {
     write_tablets(each(".jpg", ".txt", ""))
-    expect run_command(tablets_deal("round1", "key1.csv")).exit_code == 0
+    expect run_command(deal_args("tablets", out: "round1", key: "key1.csv")).exit_code == 0
     write_file("round1/ann/more/deeper/notes", "")
     make_link("round1", "top")
     make_link("round1/ann/more/deeper", "inner")
@@ -499,7 +523,7 @@ test "a folder is a reviewer's just if it directly holds a sheet and a copy" wit
       ("BCDFGHJK/1.jpg", false),
     )
     for path in [sheet, name] { write_file("place/{path}", "") }
-    deal = each(each_deal_into("place"), second_round("place"))
+    deal = each(each_deal_into("place"), deal_args("place", reviews: 2))
     if is_sheet and is_copy {
       expect_kept_out(deal, "place")
     } else {
@@ -528,8 +552,6 @@ test "a folder that can't be listed doesn't stop a deal, or hide one above it" w
   })
 }
 
-const small_deal = "deal {places} --reviewers ann,bob --reviews 1 --repeats 1"
-
 fn expect_originals() {
   expect files_below("in/") == clean_samples + ["in/b/2.jpg"]
   for path in clean_samples { expect read_file(path) == "picture {path}" }
@@ -539,7 +561,7 @@ fn has_folder(path: Str) -> Bool { main_host().edit_disk(disk => disk.is_folder(
 
 test "whatever fails, a reviewer's folder is whole and has its key, or isn't there" with scenarios {
   with_tool(() => {
-    run = simulate(() => run_command(small_deal))
+    run = simulate(() => run_command(deal_args(repeats: 1)))
     power_loss()
     for reviewer in ["ann", "bob"] {
       if run.exit_code == 0 or has_folder("out/{reviewer}") { expect_whole_set(reviewer) }
@@ -551,7 +573,7 @@ test "whatever fails, a reviewer's folder is whole and has its key, or isn't the
 
 test "a deal whose key can't be saved leaves nothing" with scenarios {
   with_tool(() => {
-    expect_refusal(small_deal.replace("key.csv", "missing/key.csv"), 1, "no such file")
+    expect_refusal(deal_args(key: "missing/key.csv", repeats: 1), 1, "no such file")
     expect not has_folder("out")
   })
 }
@@ -560,7 +582,7 @@ test "a deal whose key can't be saved leaves nothing" with scenarios {
 test "an interrupted deal leaves nothing, even if its copies are slow to remove" with scenarios {
   with_tool(() => {
     set_disk_fault(:slow(each(10s, 2m)))
-    deal = start_command(small_deal)
+    deal = start_command(deal_args(repeats: 1))
     while not has_folder("out/.unfinished/ann") { _ = tasks.sleep(1s) }
     deal.signal(:int)
     expect deal.wait_for_exit(24h) == 130
@@ -575,7 +597,7 @@ test "a signal at any point on a slow disk leaves the whole deal or nothing" wit
   with_tool(() => {
     (delay, sync) = (each(10s, 2m), each(0..=syncs))
     set_disk_fault(:slow(delay))
-    deal = start_command(small_deal)
+    deal = start_command(deal_args(repeats: 1))
     _ = tasks.sleep(delay * sync + 1s)
     if sync == syncs { expect deal.exit_code() == 0 }
     deal.signal(:term)
@@ -592,7 +614,7 @@ test "a signal at any point on a slow disk leaves the whole deal or nothing" wit
 test "what a killed deal left is recognized" with scenarios {
   with_tool(() => {
     write_file("out/.unfinished/ann/BBBBBBBB.jpg", "")
-    expect_refusal(small_deal, 1, "hasn't finished")
+    expect_refusal(deal_args(repeats: 1), 1, "hasn't finished")
   })
 }
 
@@ -605,7 +627,7 @@ test "a sample that gains a label during the deal is never handed out" with scen
     (run, change) = sim.pause_at_file_operation(
       operation,
       1m,
-      () => run_command(small_deal),
+      () => run_command(deal_args(repeats: 1)),
       _ => write_file("in/a/1.jpg", "picture of placebo"),
     )
 
@@ -624,7 +646,7 @@ test "if a sample is swapped during the deal, its copies all match the key" with
     (run, change) = sim.pause_at_file_operation(
       operation,
       1m,
-      () => run_command(small_deal.replace("--reviews 1", "--reviews 2")),
+      () => run_command(deal_args(reviews: 2, repeats: 1)),
       _ => write_file("in/a/1.jpg", "picture in/a/9.jpg"),  // It's the same size, with no label.
     )
 
@@ -662,7 +684,7 @@ test "a link that's turned toward an earlier deal can't get that deal changed" w
     (run, was_early) = sim.pause_at_file_operation(
       operation,
       1m,
-      () => run_command(small_deal.replace("--out out", "--out link/out")),
+      () => run_command(deal_args(out: "link/out", repeats: 1)),
       _ => turn_link(),
     )
 
@@ -682,18 +704,19 @@ test "a link that's turned toward an earlier deal can't get that deal changed" w
 test "of two deals at once that share a folder or a key, just one succeeds" with scenarios {
   with_tool(() => {
     operation = each(1..=operations)
-    rival = each(small_deal, small_deal.replace("--out out", "--out other"))
+    rival_out = each("out", "other")
+    rival = deal_args(out: rival_out, repeats: 1)
     (first, meanwhile) = sim.pause_at_file_operation(
       operation,
       1m,
-      () => run_command(small_deal),
+      () => run_command(deal_args(repeats: 1)),
       _ => run_command(rival),
     )
 
     if operation == operations { expect meanwhile is none }
     second = meanwhile else return
     expect [first.exit_code, second.exit_code].sorted() == [0, 1]
-    winner = if first.exit_code == 0 or rival == small_deal { "out" } else { "other" }
+    winner = if first.exit_code == 0 { "out" } else { rival_out }
     expect has_folder("out") != has_folder("other")
     for row in saved_key() {
       expect picture_at("{winner}/{row.reviewer}/{row.code}.jpg") == "picture in/{row.sample}"
@@ -707,8 +730,12 @@ test "of two deals at once, neither leaves anything in the other's reviewers' fo
     write_tablets(".jpg")
     operation = each(1..=operations)
     place = "out/{each("ann", ".unfinished/ann")}/new"
-    rival = each(tablets_deal("other", place), tablets_deal(place, "other.csv"))
-    (paused, meanwhile) = each((Text(small_deal), rival), (rival, Text(small_deal)))
+    rival = each(
+      deal_args("tablets", out: "other", key: place),
+      deal_args("tablets", out: place, key: "other.csv"),
+    )
+    deal = deal_args(repeats: 1)
+    (paused, meanwhile) = each((deal, rival), (rival, deal))
     (_, second) = sim.pause_at_file_operation(
       operation,
       1m,
@@ -724,7 +751,7 @@ test "of two deals at once, neither leaves anything in the other's reviewers' fo
 
 test "grades that were given by looking at the copies come back to their samples" with scenarios {
   with_tool(() => {
-    expect run_command(usual_deal).exit_code == 0
+    expect run_command(deal_args(reviewers: "ann,bob,cy", reviews: 2, repeats: 1)).exit_code == 0
     for reviewer in ["ann", "bob", "cy"] {
       var sheet = "code,grade\n"
       for line in (read_file("out/{reviewer}/grades.csv") else "").lines()[1..] {
@@ -823,11 +850,6 @@ fn clean_tiff(pixels: Str, changes: [Tag] = [], order: ByteOrder = :little) -> L
 fn write_scope_tablets() {
   write_file("tablets/active/1.tif", scope_tiff("abcd"))
   write_file("tablets/placebo/1.tif", scope_tiff("efgh", orientation: 6))
-  write_file("labels.txt", "placebo\n")
-}
-
-fn strip_deal(options: Str = "--reviewers ann,bob --reviews 1 --repeats 0") -> Text {
-  "deal tablets --out out --key key.csv --labels labels.txt {options} --strip"
 }
 
 // Expects each copy to be its sample's stripped picture, padded as for the largest of those.
@@ -850,7 +872,8 @@ const unstrippable = "it isn't a picture that can be stripped"
 test "--strip deals padded pictures without their notes" with scenarios {
   with_tool(() => {
     write_scope_tablets()
-    expect run_command(strip_deal("--reviewers ann,bob --reviews 2 --repeats 1")) == CommandResult {
+    deal = deal_args("tablets", reviews: 2, repeats: 1, options: "--strip")
+    expect run_command(deal) == CommandResult {
       stdout: "2 samples dealt, 0 held back, 0 skipped\nann: 3 copies\nbob: 3 copies\n",
     }
 
@@ -862,7 +885,7 @@ test "--strip deals padded pictures without their notes" with scenarios {
 test "copies can't be both stripped and exact" with scenarios {
   with_tool(() => {
     write_scope_tablets()
-    expect_refusal("{strip_deal()} --exact", 2, "--strip and --exact")
+    expect_refusal(deal_args("tablets", options: "--strip --exact"), 2, "--strip and --exact")
   })
 }
 
@@ -871,7 +894,7 @@ test "a stray file has no say in a stripped deal's extension or padding" with sc
     write_scope_tablets()
     write_file("tablets/active/Thumbs.db", "thumbnails".repeat(100))
     write_file("tablets/.DS_Store", "x")
-    expect run_command("{strip_deal()} --pad") == CommandResult {
+    expect run_command(deal_args("tablets", options: "--strip --pad")) == CommandResult {
       stdout: "held back active/Thumbs.db: {unstrippable}\nskipped .DS_Store: it's hidden\n"
         + "2 samples dealt, 1 held back, 1 skipped\n{two_dealt}",
     }
@@ -889,7 +912,7 @@ test "a label holds a file back if it's in a note, or appears once the notes are
     write_file("tablets/placebo/4.txt", "the Placebo lot")
     strips = [shorts(257, [4]), longs(273, [8, 16]), longs(279, [4, 4])]
     write_file("tablets/placebo/5.tif", clean_tiff("plac2027ebo!", strips))
-    expect run_command(strip_deal()).stdout == """
+    expect run_command(deal_args("tablets", options: "--strip")).stdout == """
       held back placebo/2.tif: it has placebo at byte 41
       held back placebo/3.txt: {unstrippable}
       held back placebo/4.txt: it has placebo at byte 4
@@ -913,9 +936,8 @@ test "damaged and misnamed pictures are held back, and the rest are dealt" with 
     write_file("tablets/active/6.jpg", whole)
     write_file("tablets/active/7.tif", "")
     write_file("tablets/placebo/1.tif", scope_tiff("efgh", orientation: 6))
-    write_file("labels.txt", "placebo\n")
     held = ["2.tif", "3.tif", "4.tif", "5.tif", "6.jpg", "7.tif"]
-    expect run_command("{strip_deal()} --pad") == CommandResult {
+    expect run_command(deal_args("tablets", options: "--strip --pad")) == CommandResult {
       stdout: held.map(name => "held back active/{name}: {unstrippable}\n").join("")
         + "2 samples dealt, 6 held back, 0 skipped\n{two_dealt}",
     }
@@ -928,13 +950,12 @@ test "a deal is refused if too few of its files can be stripped" with scenarios 
   with_tool(() => {
     write_file("tablets/active/1.jpg", "one")
     write_file("tablets/placebo/1.png", "second")
-    write_file("labels.txt", "placebo\n")
     held = "held back active/1.jpg: {unstrippable}\nheld back placebo/1.png: {unstrippable}\n"
-    expect run_command(strip_deal())
+    expect run_command(deal_args("tablets", options: "--strip"))
       == CommandResult { exit_code: 1, stdout: held, stderr: "blind: there's no sample to deal\n" }
 
     write_scope_tablets()
-    run = run_command(strip_deal("--reviewers ann --reviews 1 --repeats 3"))
+    run = run_command(deal_args("tablets", reviewers: "ann", repeats: 3, options: "--strip"))
     expect run.exit_code == 1
       and run.stdout == held
       and run.stderr.contains("--repeats is too high")
@@ -950,10 +971,9 @@ test "a mix of kinds is stripped, but has no extension and isn't padded" with sc
     write_file("tablets/1.JPEG", baseline(segment(0xfe, "Scope 2")))
     write_file("tablets/2.png", gray_png(chunk("tEXt", "Source\0Scope 2")))
     write_file("tablets/3.tiff", clean_tiff("abcd", [ascii(272, "Scope 2")]))
-    write_file("labels.txt", "placebo\n")
-    expect_refusal("{strip_deal()} --pad", 1, "--pad needs")
+    expect_refusal(deal_args("tablets", options: "--strip --pad"), 1, "--pad needs")
 
-    run = run_command(strip_deal())
+    run = run_command(deal_args("tablets", options: "--strip"))
     expect run.exit_code == 0 and run.stderr.contains("have none") and run.stderr.contains("sizes")
     expect saved_key()
         .sorted_by(row => row.sample)
@@ -970,7 +990,7 @@ test "a sample whose notes change during a stripped deal stops it" with scenario
     (run, change) = sim.pause_at_file_operation(
       operation,
       1m,
-      () => run_command(strip_deal()),
+      () => run_command(deal_args("tablets", options: "--strip")),
       _ => {
         write_file("tablets/active/1.tif", changed)
         has_folder("out") and files_below("out/").is_empty()  // It's surveyed, and not yet copied.
@@ -991,7 +1011,7 @@ test "a deal that's neither stripped nor exact warns of notes, and leaves them i
   with_tool(() => {
     write_scope_tablets()
     option = each("", "--pad", "--exact")
-    expect run_command("{tablets_deal("out", "key.csv")} {option}") == CommandResult {
+    expect run_command(deal_args("tablets", options: option)) == CommandResult {
       stdout: "2 samples dealt, 0 held back, 0 skipped\n{two_dealt}",
       stderr: if option == "--exact" { "" } else { "blind: 2 samples have {notes_warning}" },
     }
@@ -1010,11 +1030,10 @@ test "the warning counts just the dealt samples that --strip would take a note f
     write_file("tablets/damaged.tif", scope_tiff("abcd")[..100])
     write_file("tablets/labeled.tif", scope_tiff("abcd", description: "placebo"))
     write_file("tablets/.hidden.tif", scope_tiff("abcd"))
-    write_file("labels.txt", "placebo\n")
-    expect run_command(tablets_deal("round1", "key1.csv")).stderr == ""
+    expect run_command(deal_args("tablets", out: "round1", key: "key1.csv")).stderr == ""
 
     write_file("tablets/dated.tif", scope_tiff("abcd"))
-    expect run_command(tablets_deal("round2", "key2.csv")).stderr
+    expect run_command(deal_args("tablets", out: "round2", key: "key2.csv")).stderr
       == "blind: 1 sample has {notes_warning}"
   })
 }
@@ -1032,10 +1051,10 @@ fn expect_instructed(reviewer: Str, name: Str, contents: [u8], extension: Str = 
   expect read_file("{folder}grades.csv") == "code,grade\n" + codes.map(code => "{code},\n").join("")
 }
 
-// The usual deal holds a file back, so it has something to print before it copies.
+// This deal holds a file back, so it has something to print before it copies.
 fn expect_unusable(path: Str, reason: Str) {
   before = files_below("")
-  run = run_command("{usual_deal} --instructions '{path}'")
+  run = run_command(deal_args(options: "--instructions '{path}'"))
   expect run.exit_code == 1 and run.stdout == ""
   expect run.stderr.contains(path) and run.stderr.contains(reason)
   expect files_below("") == before and not has_folder("out")
@@ -1045,8 +1064,8 @@ test "each reviewer gets the instructions, beside just the copies and the sheet"
   with_tool(() => {
     write_tablets(".jpg")
     write_file("docs/scale.txt", scale)
-    deal = tablets_deal("out", "key.csv").replace("--repeats 0", "--repeats 1")
-    expect run_command("{deal} --instructions docs/scale.txt") == CommandResult {
+    deal = deal_args("tablets", repeats: 1, options: "--instructions docs/scale.txt")
+    expect run_command(deal) == CommandResult {
       stdout: "2 samples dealt, 0 held back, 0 skipped\nann: 2 copies\nbob: 2 copies\n"
         + "each folder also has scale.txt\n",
     }
@@ -1055,8 +1074,13 @@ test "each reviewer gets the instructions, beside just the copies and the sheet"
 
     write_file("later/1.jpg", "a cracked one")
     write_file("later/2.jpg", "a whole one")
-    later = "deal later --out round2 --key key2.csv --labels out/bob/scale.txt --reviewers cy "
-      + "--reviews 1 --repeats 0"
+    later = deal_args(
+      "later",
+      out: "round2",
+      key: "key2.csv",
+      labels: "out/bob/scale.txt",
+      reviewers: "cy",
+    )
     expect run_command(later) == CommandResult {
       stdout: "held back 1.jpg: it has cracked at byte 2\n"
         + "1 sample dealt, 1 held back, 0 skipped\ncy: 1 copy\n",
@@ -1073,11 +1097,12 @@ test "the instructions aren't stripped or padded, and have no say in the copies"
       ("chart.tif", scope_tiff("wxyz", description: "A chart. ".repeat(1000))),
     )
     write_file(name, contents)
-    deal = strip_deal("--reviewers ann,bob --reviews 2 --repeats 1")
-    expect run_command("{deal} --pad --instructions {name}") == CommandResult {
-      stdout: "held back Thumbs.db: {unstrippable}\n2 samples dealt, 1 held back, 0 skipped\n"
-        + "ann: 3 copies\nbob: 3 copies\neach folder also has {name}\n",
-    }
+    options = "--strip --pad --instructions {name}"
+    expect run_command(deal_args("tablets", reviews: 2, repeats: 1, options: options))
+      == CommandResult {
+        stdout: "held back Thumbs.db: {unstrippable}\n2 samples dealt, 1 held back, 0 skipped\n"
+          + "ann: 3 copies\nbob: 3 copies\neach folder also has {name}\n",
+      }
 
     expect_stripped()
     for reviewer in ["ann", "bob"] { expect_instructed(reviewer, name, contents, ".tif") }
@@ -1089,8 +1114,8 @@ test "an exact deal has the instructions too" with scenarios {
     write_tablets(".jpg")
     write_file("tablets/.DS_Store", "x")
     write_file("docs/scale.txt", scale)
-    deal = tablets_deal("out", "key.csv", "ann")
-    expect run_command("{deal} --exact --instructions docs/scale.txt") == CommandResult {
+    deal = deal_args("tablets", reviewers: "ann", options: "--exact --instructions docs/scale.txt")
+    expect run_command(deal) == CommandResult {
       stdout: "skipped .DS_Store: it's hidden\n2 samples dealt, 0 held back, 1 skipped\n"
         + "ann: 2 copies\neach folder also has scale.txt\n",
     }
@@ -1104,7 +1129,8 @@ test "a reviewer with no copies gets the instructions, whose notes bring no warn
   with_tool(() => {
     write_tablets(".jpg")
     write_file("chart.tif", scope_tiff("wxyz"))
-    run = run_command("{tablets_deal("out", "key.csv", "ann,bob,cy")} --instructions chart.tif")
+    deal = deal_args("tablets", reviewers: "ann,bob,cy", options: "--instructions chart.tif")
+    run = run_command(deal)
     expect run.exit_code == 0 and run.stderr == "" and run.stdout.contains(": 0 copies")
     for reviewer in ["ann", "bob", "cy"] {
       expect_instructed(reviewer, "chart.tif", scope_tiff("wxyz"))
@@ -1118,7 +1144,7 @@ test "the instructions keep the name that they're given by, and may be empty" wi
     contents = each("", scale)
     write_file("docs/third-draft", contents)
     make_link("third-draft", "docs/{name}")
-    run = run_command("{small_deal} --instructions 'docs/{name}'")
+    run = run_command(deal_args(repeats: 1, options: "--instructions 'docs/{name}'"))
     expect run.exit_code == 0 and run.stdout.ends_with("\neach folder also has {name}\n")
     for reviewer in ["ann", "bob"] { expect_instructed(reviewer, name, contents) }
   })
@@ -1161,7 +1187,9 @@ test "instructions with a label reach no reviewer" with scenarios {
 
     // No reviewer sees the name of the folder that they came from.
     write_file("placebo-study/scale.txt", scale)
-    expect run_command("{small_deal} --instructions placebo-study/scale.txt").exit_code == 0
+    expect run_command(
+      deal_args(repeats: 1, options: "--instructions placebo-study/scale.txt")
+    ).exit_code == 0
     expect_instructed("ann", "scale.txt", scale)
   })
 }
@@ -1183,20 +1211,19 @@ test "a sample can't reach every reviewer as the instructions" with scenarios {
 
 test "an earlier deal's key or results can't be the instructions" with scenarios {
   with_tool(() => {
-    earlier = usual_deal.replace("--out out --key key.csv", "--out round1 --key key1.csv")
+    earlier =
+      deal_args(out: "round1", key: "key1.csv", reviewers: "ann,bob,cy", reviews: 2, repeats: 1)
     expect run_command(earlier).exit_code == 0
     write_file("results.csv", run_command("unblind key1.csv round1/ann/grades.csv").stdout)
     for path in ["key1.csv", "results.csv"] { expect_unusable(path, "it's a key") }
   })
 }
 
-const instructed_deal = "{small_deal} --instructions scale.txt"
-
 test "whatever fails, a reviewer's folder has all of the instructions, or isn't there"
     with scenarios {
   with_tool(() => {
     write_file("scale.txt", scale)
-    run = simulate(() => run_command(instructed_deal))
+    run = simulate(() => run_command(deal_args(repeats: 1, options: "--instructions scale.txt")))
     power_loss()
     for reviewer in ["ann", "bob"] {
       if run.exit_code == 0 or has_folder("out/{reviewer}") {
@@ -1217,7 +1244,7 @@ test "if the instructions change during the deal, all reviewers get one version,
     (run, change) = sim.pause_at_file_operation(
       operation,
       1m,
-      () => run_command(instructed_deal),
+      () => run_command(deal_args(repeats: 1, options: "--instructions scale.txt")),
       _ => write_file("scale.txt", changed),
     )
 
@@ -1243,11 +1270,6 @@ fn write_week_one() {
   write_file("study/week1/F2/1.jpg", "two")
 }
 
-fn second_round(tree: Str) -> Text {
-  "deal {tree} --out round2 --key key2.csv --labels labels --reviewers ann,bob --reviews 2 "
-    + "--repeats 0"
-}
-
 test "a key in the labeled tree is held back, and has no say in the copies" with scenarios {
   with_tool(() => {
     write_week_one()
@@ -1257,12 +1279,12 @@ test "a key in the labeled tree is held back, and has no say in the copies" with
       "study/results.txt",
       "sample,reviewer,code,repeat_of,grade\nF1/1.jpg,ann,KMSLZTSN,,3\n",
     )
-    expect run_command(second_round("study")) == CommandResult {
+    expect run_command(deal_args("study", reviews: 2)) == CommandResult {
       stdout: "held back key0.csv: it has placebo at byte 51\nheld back key1.csv: {is_key}\n"
         + "held back results.txt: {is_key}\n2 samples dealt, 3 held back, 0 skipped\n{two_each}",
     }
 
-    for folder in ["round2/ann/", "round2/bob/"] {
+    for folder in ["out/ann/", "out/bob/"] {
       expect files_below(folder).map(path => path.ends_with(".jpg")) == [true, true, false]
       expect dealt_copies(folder).map(bytes => bytes.size) == [4099, 4099]
     }
@@ -1274,7 +1296,7 @@ test "a key is held back from among other tables" with scenarios {
     write_file("weights/F1/1.csv", "code,sample,weight\nA,1,250\n")
     write_file("weights/F2/1.csv", "code,sample,weight\nA,1,251\n")
     write_file("weights/F2/old.csv", key_rows.replace(",", ";"))
-    expect run_command("{second_round("weights")} --exact") == CommandResult {
+    expect run_command(deal_args("weights", reviews: 2, options: "--exact")) == CommandResult {
       stdout: "held back F2/old.csv: {is_key}\n2 samples dealt, 1 held back, 0 skipped\n{two_each}",
     }
   })
@@ -1294,8 +1316,7 @@ test "wherever a round's key or results are kept, the next round's reviewers see
   with_tool(() => {
     write_file("tablets/F1/1.tif", clean_tiff("abcd"))
     write_file("tablets/F2/1.tif", clean_tiff("efgh"))
-    write_file("labels.txt", "placebo\n")
-    expect run_command(tablets_deal("out", "key.csv")).exit_code == 0
+    expect run_command(deal_args("tablets")).exit_code == 0
     rows = each(
       read_file("key.csv") else panic("there's no key"),
       run_command("unblind key.csv out/ann/grades.csv").stdout,
@@ -1303,7 +1324,10 @@ test "wherever a round's key or results are kept, the next round's reviewers see
     path = each("key.csv", "F1/2.tif", "F2/old/notes")
     write_file("tablets/{path}", each_way_saved(rows))
 
-    run = run_command("{second_round("tablets")} {each("", "--pad", "--exact", "--strip")}")
+    option = each("", "--pad", "--exact", "--strip")
+    run = run_command(
+      deal_args("tablets", out: "round2", key: "key2.csv", reviews: 2, options: option)
+    )
     for bytes in dealt_copies("round2/") {
       expect saved_key().all(row => not bytes.contains(row.code))
     }
@@ -1326,7 +1350,7 @@ test "a list of labels in the wrong form stops the deal, at its first such line"
     )
     write_file("labels", list)
     expect_early_failure(
-      usual_deal,
+      deal_args(),
       "line {line} isn't a plain label. Put one plain label on each line",
     )
   })
@@ -1341,8 +1365,8 @@ test "a tree that holds a reviewer's folder is refused, unless that's hidden" wi
     write_file("study/week1/F1/grades.csv", "batch,grade\n1,A\n")
     write_file("study/week1/.old/bob/BCDFGHJK.jpg", "two")
     write_file("study/week1/.old/bob/grades.csv", "code,grade\nBCDFGHJK,\n")
-    expect_kept_out(second_round("study"), "study/round1/ann")
-    expect run_command("{second_round("study/week1")} --exact") == CommandResult {
+    expect_kept_out(deal_args("study", reviews: 2), "study/round1/ann")
+    expect run_command(deal_args("study/week1", reviews: 2, options: "--exact")) == CommandResult {
       stdout: "skipped .old: it's hidden\n3 samples dealt, 0 held back, 1 skipped\n"
         + "ann: 3 copies\nbob: 3 copies\n",
       stderr: "blind: the samples' extensions would give them away, so the copies have none\n",
@@ -1354,10 +1378,13 @@ test "however a tree that is or holds a dealt folder is named, it isn't dealt" w
   with_tool(() => {
     write_tablets(each(".jpg", ""))
     write_file("study/old/notes", "")
-    expect run_command(tablets_deal("study/old/round1", "key1.csv", "ann")).exit_code == 0
+    expect run_command(
+      deal_args("tablets", out: "study/old/round1", key: "key1.csv", reviewers: "ann")
+    ).exit_code == 0
     make_link("study/old/round1/ann", "inner")
     tree = each("study", "study/old/round1/", "study/old/round1/ann", "inner", "inner/..")
-    expect_kept_out("{second_round(tree)} {each("", "--exact", "--strip")}", "study/old/round1/ann")
+    option = each("", "--exact", "--strip")
+    expect_kept_out(deal_args(tree, reviews: 2, options: option), "study/old/round1/ann")
   })
 }
 
@@ -1366,19 +1393,20 @@ test "a folder that a deal hasn't finished isn't dealt, though it has no sheet" 
     write_file("round1/.unfinished/ann/KMSLZTSN.jpg", "one")
     make_link("round1/.unfinished/ann", "inner")
     tree = each("round1/.unfinished", "round1/.unfinished/ann", "inner")
-    expect_kept_out(second_round(tree), "round1/.unfinished/ann")
+    expect_kept_out(deal_args(tree, reviews: 2), "round1/.unfinished/ann")
   })
 }
 
 test "a link to a reviewer's folder is just skipped" with scenarios {
   with_tool(() => {
     write_week_one()
-    expect run_command(usual_deal).exit_code == 0
+    expect run_command(deal_args(reviewers: "ann,bob,cy", reviews: 2, repeats: 1)).exit_code == 0
     make_link("../out/ann", "study/ann")
-    expect run_command(second_round("study")) == CommandResult {
-      stdout: "skipped ann: it isn't a regular file\n2 samples dealt, 0 held back, 1 skipped\n"
-        + two_each,
-    }
+    expect run_command(deal_args("study", out: "round2", key: "key2.csv", reviews: 2))
+      == CommandResult {
+        stdout: "skipped ann: it isn't a regular file\n2 samples dealt, 0 held back, 1 skipped\n"
+          + two_each,
+      }
   })
 }
 
@@ -1386,7 +1414,8 @@ test "of two deals at once, neither takes the other's copies for samples" with s
   with_tool(() => {
     write_week_one()
     operation = each(1..=operations)
-    (inner, outer) = (small_deal.replace("--out out", "--out study/round1"), second_round("study"))
+    inner = deal_args(out: "study/round1", repeats: 1)
+    outer = deal_args("study", out: "round2", key: "key2.csv", reviews: 2)
     (paused, meanwhile) = each((inner, outer), (outer, inner))
     (_, second) = sim.pause_at_file_operation(
       operation,
@@ -1414,7 +1443,7 @@ test "a label that's escaped by number holds a file back" with scenarios {
     ]
     for at, picture in pictures { write_file("tablets/F1/{at + 1}.jpg", picture) }
     write_file("labels", "placébo\nR&D>lot\n2,4-DNP\t\n")
-    expect run_command(second_round("tablets")) == CommandResult {
+    expect run_command(deal_args("tablets", reviews: 2)) == CommandResult {
       stdout: """
         held back F1/1.jpg: it has "placébo" at byte 3
         held back F1/2.jpg: it has "placébo" at byte 11
