@@ -61,31 +61,55 @@ fn picture_at(path: Str) -> Text {
   bytes[..picture_size].utf8_lossy()
 }
 
-// Expects a folder with just the copies that the key gives this reviewer, and a sheet of them.
-fn expect_whole_set(reviewer: Str) {
-  rows = saved_key().filter(row => row.reviewer == reviewer)
+// The name and the bytes of a deal's instructions.
+type Instructions = (Str, [u8])
+
+// Expects a reviewer's folder to have just a file for each of their codes in the key, a sheet of
+// those codes, and any instructions.
+fn expect_files(reviewer: Str, instructions: Instructions? = none, extension: Str = ".jpg") {
   folder = "out/{reviewer}/"
-  expect files_below(folder) == rows.map(row => "{folder}{row.code}.jpg") + ["{folder}grades.csv"]
-  for row in rows {
-    expect picture_at("{folder}{row.code}.jpg") == "picture in/{row.sample}"
+  codes = saved_key().filter(row => row.reviewer == reviewer).map(row => row.code)
+  var others: List<Text> = ["grades.csv"]
+  if instructions is some((name, contents)) {
+    others.push(name)
+    expect read_file_bytes(folder + name) == copy contents
   }
 
-  sheet = "code,grade\n" + rows.map(row => "{row.code},\n").join("")
-  expect read_file("{folder}grades.csv") == sheet
+  expect codes.is_sorted()
+  names = codes.map(code => code + extension) + others
+  expect files_below(folder) == names.map(name => folder + name).sorted()
+  expect read_file("{folder}grades.csv") == "code,grade\n" + codes.map(code => "{code},\n").join("")
 }
 
-fn expect_refusal(arguments: Str, exit_code: Int, message: Str) {
-  before = files_below("")
+// For a deal of the clean samples, also expects each copy to show the sample that the key says.
+fn expect_whole_set(reviewer: Str, instructions: Instructions? = none) {
+  expect_files(reviewer, instructions)
+  for row in saved_key().filter(row => row.reviewer == reviewer) {
+    expect picture_at("out/{reviewer}/{row.code}.jpg") == "picture in/{row.sample}"
+  }
+}
+
+// What a deal of the clean samples prints once it has read the tree, before it copies anything.
+const held_back_line = "held back b/2.jpg: it has placebo at byte 11\n"
+
+fn files_and_folders() -> (List<Text>, List<Text>) {
+  (files_below(""), main_host().edit_disk(disk => disk.folders.keys().sorted()))
+}
+
+// Expects a failure that has this message, prints just `stdout` and leaves nothing.
+fn expect_refusal(arguments: Str, message: Str, exit_code: Int = 1, stdout: Str = "") {
+  before = files_and_folders()
   run = run_command(arguments)
   expect run.stderr.contains(message)
-  expect run.exit_code == exit_code and files_below("") == before
+  expect run.exit_code == exit_code and run.stdout == stdout
+  expect files_and_folders() == before
 }
 
 test "a deal gives each clean sample to two reviewers, under the codes in its key" with scenarios {
   with_tool(() => {
     expect run_command(deal_args(reviewers: "ann,bob,cy", reviews: 2, repeats: 1))
       == CommandResult {
-        stdout: "held back b/2.jpg: it has placebo at byte 11\n"
+        stdout: held_back_line
           + "3 samples dealt, 1 held back, 0 skipped\nann: 3 copies\nbob: 3 copies\ncy: 3 copies\n",
       }
 
@@ -164,7 +188,7 @@ test "the folders of any study are balanced, have their repeats and match the ke
       options: "--exact",
     )
     if paths.size * reviews / reviewers < repeats {
-      expect_refusal(command, 1, "--repeats is too high")
+      expect_refusal(command, "--repeats is too high")
       return
     }
 
@@ -308,7 +332,7 @@ test "copies are one size and all differ, unless they're exact by request or wit
     write_file("study/b/1{shoot.other}", "second")
     deal = deal_args("study", reviews: 2, repeats: repeats, options: option)
     if option == "--pad" and not shoot.can_pad {
-      expect_refusal(deal, 1, "--pad needs")
+      expect_refusal(deal, "--pad needs")
       return
     }
 
@@ -344,31 +368,34 @@ test "filler doesn't finish a label that a sample ends with the start of" with s
 
 test "copies can't be both padded and exact" with scenarios {
   with_tool(() => {
-    expect_refusal(deal_args(options: "--pad --exact"), 2, "--pad and --exact")
+    expect_refusal(deal_args(options: "--pad --exact"), "--pad and --exact", exit_code: 2)
   })
 }
 
 test "only pictures are padded" with scenarios {
   with_tool(() => {
     write_file("in/b/3.csv", "1,2")
-    expect_refusal(deal_args(options: "--pad"), 1, "--pad needs")
+    expect_refusal(deal_args(options: "--pad"), "--pad needs", stdout: held_back_line)
   })
 }
 
 test "a deal that can't be made is refused" with scenarios {
   with_tool(() => {
-    expect_refusal(deal_args(reviews: 3), 2, "more than the number")
-    expect_refusal(deal_args(reviews: 0), 2, "--reviews")
-    expect_refusal(deal_args(reviewers: "ann, Ann", reviews: 2), 2, "someone twice")
+    expect_refusal(deal_args(reviews: 3), "more than the number", exit_code: 2)
+    expect_refusal(deal_args(reviews: 0), "--reviews", exit_code: 2)
+    expect_refusal(deal_args(reviewers: "ann, Ann", reviews: 2), "someone twice", exit_code: 2)
     for name in ["", "..", "a/b"] {
-      expect_refusal(deal_args(reviewers: "ann,{name}"), 2, "a reviewer's name")
+      expect_refusal(deal_args(reviewers: "ann,{name}"), "a reviewer's name", exit_code: 2)
     }
 
-    expect_refusal(deal_args(repeats: none), 1, "gets only 1 of")
+    expect_refusal(deal_args(repeats: none), "gets only 1 of", stdout: held_back_line)
     write_file("labels", "picture")
-    expect_refusal(deal_args(), 1, "no sample to deal")
+    held = ["a/1.jpg", "a/2.jpg", "b/1.JPG", "b/2.jpg"].map(
+      path => "held back {path}: it has picture at byte 0\n"
+    )
+    expect_refusal(deal_args(), "no sample to deal", stdout: held.join(""))
     write_file("labels", "")
-    expect_refusal(deal_args(), 1, "lists no label")
+    expect_refusal(deal_args(), "lists no label")
   })
 }
 
@@ -376,18 +403,18 @@ test "an option that's given twice is refused, so that neither is ignored" with 
   with_tool(() => {
     write_file("more", "formula-a\n")
     again = each("--labels more", "--reviewers dee,eve", "--reviews 1", "--key other.csv")
-    expect_refusal(deal_args(options: again), 2, "was given twice")
+    expect_refusal(deal_args(options: again), "was given twice", exit_code: 2)
   })
 }
 
 test "a deal replaces nothing, and keeps its key and its folders apart" with scenarios {
   with_tool(() => {
-    expect_refusal(deal_args(key: "out/key.csv"), 1, "inside --out")
-    expect_refusal(deal_args(key: "in/key.csv"), 1, "inside the labeled tree")
-    expect_refusal(deal_args(out: "in/a/out"), 1, "inside the labeled tree")
+    expect_refusal(deal_args(key: "out/key.csv"), "inside --out")
+    expect_refusal(deal_args(key: "in/key.csv"), "inside the labeled tree")
+    expect_refusal(deal_args(out: "in/a/out"), "inside the labeled tree")
     expect run_command(deal_args(reviewers: "ann,bob,cy", reviews: 2, repeats: 1)).exit_code == 0
-    expect_refusal(deal_args(key: "other.csv"), 1, "exists")
-    expect_refusal(deal_args(out: "other"), 1, "exists")
+    expect_refusal(deal_args(key: "other.csv"), "exists")
+    expect_refusal(deal_args(out: "other"), "exists")
   })
 }
 
@@ -405,8 +432,7 @@ test "a link into a folder that the deal will make can't put the key there" with
       ("out/.unfinished/ann", "later/key.csv"),
     )
     make_link(system.any_path(target), "later")
-    expect_refusal(deal_args(key: key_path), 1, "inside --out")
-    expect not has_folder("out")
+    expect_refusal(deal_args(key: key_path), "inside --out", stdout: held_back_line)
   })
 }
 
@@ -414,18 +440,17 @@ test "a link can't put the key or the copies in the labeled tree, or in each oth
   with_tool(() => {
     make_link("in/a", "inner")
     make_link(".", "here")
-    expect_refusal(deal_args(key: "inner/key.csv"), 1, "inside the labeled tree")
-    expect_refusal(deal_args(out: "inner/out"), 1, "inside the labeled tree")
-    expect_refusal(deal_args(key: "here/out/key.csv"), 1, "inside --out")
-    expect_refusal(deal_args("inner", key: "in/a/key.csv"), 1, "inside the labeled tree")
+    expect_refusal(deal_args(key: "inner/key.csv"), "inside the labeled tree")
+    expect_refusal(deal_args(out: "inner/out"), "inside the labeled tree")
+    expect_refusal(deal_args(key: "here/out/key.csv"), "inside --out")
+    expect_refusal(deal_args("inner", key: "in/a/key.csv"), "inside the labeled tree")
   })
 }
 
 test "--out and --key aren't new if they're links, even to nothing" with scenarios {
   with_tool(() => {
     make_link("elsewhere", each("out", "key.csv"))
-    expect_refusal(deal_args(), 1, "exists")
-    expect not has_folder("elsewhere")
+    expect_refusal(deal_args(), "exists")
   })
 }
 
@@ -444,17 +469,8 @@ test "--out and --key may be reached through a link" with scenarios {
   })
 }
 
-// Expects a failure that has this message, prints no report and leaves nothing.
-fn expect_early_failure(arguments: Str, message: Str) {
-  before = (files_below(""), main_host().edit_disk(disk => disk.folders.keys().sorted()))
-  run = run_command(arguments)
-  expect run.exit_code == 1 and run.stdout == ""
-  expect run.stderr.contains(message)
-  expect (files_below(""), main_host().edit_disk(disk => disk.folders.keys().sorted())) == before
-}
-
 fn expect_kept_out(arguments: Str, folder: Str) {
-  expect_early_failure(arguments, "/{folder}, which is a reviewer's folder")
+  expect_refusal(arguments, "/{folder}, which is a reviewer's folder")
 }
 
 test "a key or a deal can be in the top of an earlier deal, but not below it" with scenarios {
@@ -573,8 +589,11 @@ test "whatever fails, a reviewer's folder is whole and has its key, or isn't the
 
 test "a deal whose key can't be saved leaves nothing" with scenarios {
   with_tool(() => {
-    expect_refusal(deal_args(key: "missing/key.csv", repeats: 1), 1, "no such file")
-    expect not has_folder("out")
+    expect_refusal(
+      deal_args(key: "missing/key.csv", repeats: 1),
+      "no such file",
+      stdout: held_back_line,
+    )
   })
 }
 
@@ -614,7 +633,7 @@ test "a signal at any point on a slow disk leaves the whole deal or nothing" wit
 test "what a killed deal left is recognized" with scenarios {
   with_tool(() => {
     write_file("out/.unfinished/ann/BBBBBBBB.jpg", "")
-    expect_refusal(deal_args(repeats: 1), 1, "hasn't finished")
+    expect_refusal(deal_args(repeats: 1), "hasn't finished")
   })
 }
 
@@ -803,10 +822,10 @@ test "nothing is printed for a sheet or a key that doesn't fit" with scenarios {
     expect run_command("unblind key.csv {"first ".repeat(20)}second")
       == CommandResult { exit_code: 1, stderr: "blind: the code B has two different grades\n" }
     write_file("damaged.csv", "{small_key}B,bob,a/1,,\n")
-    expect_refusal("unblind damaged.csv first", 1, "it has the code B twice")
-    expect_refusal("unblind sheet key.csv", 1, "isn't a key")
-    expect_refusal("unblind key.csv key.csv", 1, "no column named grade")
-    expect_refusal("unblind key.csv", 2, "SHEETS")
+    expect_refusal("unblind damaged.csv first", "it has the code B twice")
+    expect_refusal("unblind sheet key.csv", "isn't a key")
+    expect_refusal("unblind key.csv key.csv", "no column named grade")
+    expect_refusal("unblind key.csv", "SHEETS", exit_code: 2)
   })
 }
 
@@ -885,7 +904,11 @@ test "--strip deals padded pictures without their notes" with scenarios {
 test "copies can't be both stripped and exact" with scenarios {
   with_tool(() => {
     write_scope_tablets()
-    expect_refusal(deal_args("tablets", options: "--strip --exact"), 2, "--strip and --exact")
+    expect_refusal(
+      deal_args("tablets", options: "--strip --exact"),
+      "--strip and --exact",
+      exit_code: 2,
+    )
   })
 }
 
@@ -971,7 +994,7 @@ test "a mix of kinds is stripped, but has no extension and isn't padded" with sc
     write_file("tablets/1.JPEG", baseline(segment(0xfe, "Scope 2")))
     write_file("tablets/2.png", gray_png(chunk("tEXt", "Source\0Scope 2")))
     write_file("tablets/3.tiff", clean_tiff("abcd", [ascii(272, "Scope 2")]))
-    expect_refusal(deal_args("tablets", options: "--strip --pad"), 1, "--pad needs")
+    expect_refusal(deal_args("tablets", options: "--strip --pad"), "--pad needs")
 
     run = run_command(deal_args("tablets", options: "--strip"))
     expect run.exit_code == 0 and run.stderr.contains("have none") and run.stderr.contains("sizes")
@@ -1040,24 +1063,11 @@ test "the warning counts just the dealt samples that --strip would take a note f
 
 const scale = "chipped\ncracked\n"
 
-// Expects a folder with just the copies that the key gives this reviewer, a sheet of them, and the
-// instructions.
-fn expect_instructed(reviewer: Str, name: Str, contents: [u8], extension: Str = ".jpg") {
-  codes = saved_key().filter(row => row.reviewer == reviewer).map(row => row.code)
-  names = codes.map(code => code + extension) + [Text("grades.csv"), Text(name)]
-  folder = "out/{reviewer}/"
-  expect files_below(folder) == names.map(file => folder + file).sorted()
-  expect read_file_bytes(folder + name) == copy contents
-  expect read_file("{folder}grades.csv") == "code,grade\n" + codes.map(code => "{code},\n").join("")
-}
-
-// This deal holds a file back, so it has something to print before it copies.
+// This deal holds a file back, so it would have something to print before it copies.
 fn expect_unusable(path: Str, reason: Str) {
-  before = files_below("")
-  run = run_command(deal_args(options: "--instructions '{path}'"))
-  expect run.exit_code == 1 and run.stdout == ""
-  expect run.stderr.contains(path) and run.stderr.contains(reason)
-  expect files_below("") == before and not has_folder("out")
+  for message in [path, reason] {
+    expect_refusal(deal_args(options: "--instructions '{path}'"), message)
+  }
 }
 
 test "each reviewer gets the instructions, beside just the copies and the sheet" with scenarios {
@@ -1070,7 +1080,7 @@ test "each reviewer gets the instructions, beside just the copies and the sheet"
         + "each folder also has scale.txt\n",
     }
 
-    for reviewer in ["ann", "bob"] { expect_instructed(reviewer, "scale.txt", scale) }
+    for reviewer in ["ann", "bob"] { expect_files(reviewer, ("scale.txt", scale)) }
 
     write_file("later/1.jpg", "a cracked one")
     write_file("later/2.jpg", "a whole one")
@@ -1105,7 +1115,7 @@ test "the instructions aren't stripped or padded, and have no say in the copies"
       }
 
     expect_stripped()
-    for reviewer in ["ann", "bob"] { expect_instructed(reviewer, name, contents, ".tif") }
+    for reviewer in ["ann", "bob"] { expect_files(reviewer, (name, contents), ".tif") }
   })
 }
 
@@ -1120,7 +1130,7 @@ test "an exact deal has the instructions too" with scenarios {
         + "ann: 2 copies\neach folder also has scale.txt\n",
     }
 
-    expect_instructed("ann", "scale.txt", scale)
+    expect_files("ann", ("scale.txt", scale))
   })
 }
 
@@ -1133,7 +1143,7 @@ test "a reviewer with no copies gets the instructions, whose notes bring no warn
     run = run_command(deal)
     expect run.exit_code == 0 and run.stderr == "" and run.stdout.contains(": 0 copies")
     for reviewer in ["ann", "bob", "cy"] {
-      expect_instructed(reviewer, "chart.tif", scope_tiff("wxyz"))
+      expect_files(reviewer, ("chart.tif", scope_tiff("wxyz")))
     }
   })
 }
@@ -1146,7 +1156,7 @@ test "the instructions keep the name that they're given by, and may be empty" wi
     make_link("third-draft", "docs/{name}")
     run = run_command(deal_args(repeats: 1, options: "--instructions 'docs/{name}'"))
     expect run.exit_code == 0 and run.stdout.ends_with("\neach folder also has {name}\n")
-    for reviewer in ["ann", "bob"] { expect_instructed(reviewer, name, contents) }
+    for reviewer in ["ann", "bob"] { expect_whole_set(reviewer, (name, contents)) }
   })
 }
 
@@ -1190,7 +1200,7 @@ test "instructions with a label reach no reviewer" with scenarios {
     expect run_command(
       deal_args(repeats: 1, options: "--instructions placebo-study/scale.txt")
     ).exit_code == 0
-    expect_instructed("ann", "scale.txt", scale)
+    expect_whole_set("ann", ("scale.txt", scale))
   })
 }
 
@@ -1227,7 +1237,7 @@ test "whatever fails, a reviewer's folder has all of the instructions, or isn't 
     power_loss()
     for reviewer in ["ann", "bob"] {
       if run.exit_code == 0 or has_folder("out/{reviewer}") {
-        expect_instructed(reviewer, "scale.txt", scale)
+        expect_whole_set(reviewer, ("scale.txt", scale))
       }
     }
 
@@ -1252,7 +1262,7 @@ test "if the instructions change during the deal, all reviewers get one version,
     if run.exit_code == 0 {
       given = read_file("out/ann/scale.txt") else panic("Ann has no instructions")
       expect (given == scale or given == changed) and not given.contains("placebo")
-      for reviewer in ["ann", "bob"] { expect_instructed(reviewer, "scale.txt", given) }
+      for reviewer in ["ann", "bob"] { expect_whole_set(reviewer, ("scale.txt", given)) }
     } else {
       expect run.stderr.contains("it has placebo") and run.stdout == "" and not has_folder("out")
     }
@@ -1349,10 +1359,7 @@ test "a list of labels in the wrong form stops the deal, at its first such line"
       ("\{\\rtf1\\ansi\r\nplacebo\\par\r\n}\r\n\0", 1),  // WordPad ends its files with a zero.
     )
     write_file("labels", list)
-    expect_early_failure(
-      deal_args(),
-      "line {line} isn't a plain label. Put one plain label on each line",
-    )
+    expect_refusal(deal_args(), "line {line} isn't a plain label. Put one plain label on each line")
   })
 }
 
