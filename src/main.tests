@@ -637,20 +637,24 @@ test "what a killed deal left is recognized" with scenarios {
   })
 }
 
-// A small deal has fewer file operations than this, as the tests that use it check.
+// A small deal has fewer file operations than this, as `run_paused` checks.
 const operations = 300
+
+// Runs the command, and pauses it at each of its file operations in turn to call `meanwhile`.
+// Returns both results. The second is none if the command ended before the pause.
+fn run_paused<T>(arguments: Str, meanwhile: concurrent fn() -> T) -> (CommandResult, T?) {
+  operation = each(1..=operations)
+  (run, outcome) =
+    sim.pause_at_file_operation(operation, 1m, () => run_command(arguments), _ => meanwhile())
+  if operation == operations { expect outcome is none }
+  (run, outcome)
+}
 
 test "a sample that gains a label during the deal is never handed out" with scenarios {
   with_tool(() => {
-    operation = each(1..=operations)
-    (run, change) = sim.pause_at_file_operation(
-      operation,
-      1m,
-      () => run_command(deal_args(repeats: 1)),
-      _ => write_file("in/a/1.jpg", "picture of placebo"),
-    )
+    (run, _) =
+      run_paused(deal_args(repeats: 1), () => write_file("in/a/1.jpg", "picture of placebo"))
 
-    if operation == operations { expect change is none }
     if run.exit_code == 0 {
       for reviewer in ["ann", "bob"] { expect_whole_set(reviewer) }
     } else {
@@ -661,15 +665,11 @@ test "a sample that gains a label during the deal is never handed out" with scen
 
 test "if a sample is swapped during the deal, its copies all match the key" with scenarios {
   with_tool(() => {
-    operation = each(1..=operations)
-    (run, change) = sim.pause_at_file_operation(
-      operation,
-      1m,
-      () => run_command(deal_args(reviews: 2, repeats: 1)),
-      _ => write_file("in/a/1.jpg", "picture in/a/9.jpg"),  // It's the same size, with no label.
+    (run, _) = run_paused(
+      deal_args(reviews: 2, repeats: 1),
+      () => write_file("in/a/1.jpg", "picture in/a/9.jpg"),  // It's the same size, with no label.
     )
 
-    if operation == operations { expect change is none }
     if run.exit_code == 0 {
       for row in saved_key() {
         picture = picture_at("out/{row.reviewer}/{row.code}.jpg")
@@ -699,15 +699,7 @@ test "a link that's turned toward an earlier deal can't get that deal changed" w
     write_file("now/notes", "")
     make_link("now", "link")
     make_link("earlier", "turned")
-    operation = each(1..=operations)
-    (run, was_early) = sim.pause_at_file_operation(
-      operation,
-      1m,
-      () => run_command(deal_args(out: "link/out", repeats: 1)),
-      _ => turn_link(),
-    )
-
-    if operation == operations { expect was_early is none }
+    (run, was_early) = run_paused(deal_args(out: "link/out", repeats: 1), () => turn_link())
     if was_early == true { expect run.exit_code == 1 }
     expect files_below("earlier/") == ["earlier/out/ann/BBBBBBBB.jpg"]
     if run.exit_code == 0 {
@@ -722,17 +714,9 @@ test "a link that's turned toward an earlier deal can't get that deal changed" w
 
 test "of two deals at once that share a folder or a key, just one succeeds" with scenarios {
   with_tool(() => {
-    operation = each(1..=operations)
     rival_out = each("out", "other")
     rival = deal_args(out: rival_out, repeats: 1)
-    (first, meanwhile) = sim.pause_at_file_operation(
-      operation,
-      1m,
-      () => run_command(deal_args(repeats: 1)),
-      _ => run_command(rival),
-    )
-
-    if operation == operations { expect meanwhile is none }
+    (first, meanwhile) = run_paused(deal_args(repeats: 1), () => run_command(rival))
     second = meanwhile else return
     expect [first.exit_code, second.exit_code].sorted() == [0, 1]
     winner = if first.exit_code == 0 { "out" } else { rival_out }
@@ -747,7 +731,6 @@ test "of two deals at once, neither leaves anything in the other's reviewers' fo
     with scenarios {
   with_tool(() => {
     write_tablets(".jpg")
-    operation = each(1..=operations)
     place = "out/{each("ann", ".unfinished/ann")}/new"
     rival = each(
       deal_args("tablets", out: "other", key: place),
@@ -755,14 +738,7 @@ test "of two deals at once, neither leaves anything in the other's reviewers' fo
     )
     deal = deal_args(repeats: 1)
     (paused, meanwhile) = each((deal, rival), (rival, deal))
-    (_, second) = sim.pause_at_file_operation(
-      operation,
-      1m,
-      () => run_command(paused),
-      _ => run_command(meanwhile),
-    )
-
-    if operation == operations { expect second is none }
+    (_, second) = run_paused(paused, () => run_command(meanwhile))
     if second is not none { expect_whole_set("ann") }
     expect not has_folder("other") and read_file("other.csv") is none and not has_folder(place)
   })
@@ -1008,19 +984,12 @@ test "a mix of kinds is stripped, but has no extension and isn't padded" with sc
 test "a sample whose notes change during a stripped deal stops it" with scenarios {
   with_tool(() => {
     write_scope_tablets()
-    operation = each(1..=operations)
     changed = scope_tiff("abcd", description: "Scope 3")
-    (run, change) = sim.pause_at_file_operation(
-      operation,
-      1m,
-      () => run_command(deal_args("tablets", options: "--strip")),
-      _ => {
-        write_file("tablets/active/1.tif", changed)
-        has_folder("out") and files_below("out/").is_empty()  // It's surveyed, and not yet copied.
-      },
-    )
+    (run, change) = run_paused(deal_args("tablets", options: "--strip"), () => {
+      write_file("tablets/active/1.tif", changed)
+      has_folder("out") and files_below("out/").is_empty()  // It's surveyed, and not yet copied.
+    })
 
-    if operation == operations { expect change is none }
     if change == true or run.exit_code != 0 {
       expect run.stderr.contains("changed") and not has_folder("out")
       expect read_file("key.csv") is none
@@ -1249,16 +1218,12 @@ test "if the instructions change during the deal, all reviewers get one version,
     with scenarios {
   with_tool(() => {
     write_file("scale.txt", scale)
-    operation = each(1..=operations)
     changed = each("whole\nchipped\ncracked\n", "a placebo chips\n")
-    (run, change) = sim.pause_at_file_operation(
-      operation,
-      1m,
-      () => run_command(deal_args(repeats: 1, options: "--instructions scale.txt")),
-      _ => write_file("scale.txt", changed),
+    (run, _) = run_paused(
+      deal_args(repeats: 1, options: "--instructions scale.txt"),
+      () => write_file("scale.txt", changed),
     )
 
-    if operation == operations { expect change is none }
     if run.exit_code == 0 {
       given = read_file("out/ann/scale.txt") else panic("Ann has no instructions")
       expect (given == scale or given == changed) and not given.contains("placebo")
@@ -1420,18 +1385,10 @@ test "a link to a reviewer's folder is just skipped" with scenarios {
 test "of two deals at once, neither takes the other's copies for samples" with scenarios {
   with_tool(() => {
     write_week_one()
-    operation = each(1..=operations)
     inner = deal_args(out: "study/round1", repeats: 1)
     outer = deal_args("study", out: "round2", key: "key2.csv", reviews: 2)
     (paused, meanwhile) = each((inner, outer), (outer, inner))
-    (_, second) = sim.pause_at_file_operation(
-      operation,
-      1m,
-      () => run_command(paused),
-      _ => run_command(meanwhile),
-    )
-
-    if operation == operations { expect second is none }
+    _ = run_paused(paused, () => run_command(meanwhile))
     if read_file("key2.csv") is some(rows) { expect not rows.contains("round1/") }
   })
 }
