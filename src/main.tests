@@ -12,7 +12,8 @@ import server/scenarios {
 }
 import ./key
 import ./pictures/examples {
-  Tag, ascii, baseline, chunk, gray_tags_with, longs, png_header, png_of, segment, shorts, tagged,
+  ascii, baseline, chunk, gray_tags_with, gray_tiff, longs, png_header, png_of, segment, shorts,
+  tagged,
 }
 
 const clean_samples: List<Text> = ["in/a/1.jpg", "in/a/2.jpg", "in/b/1.JPG"]
@@ -838,18 +839,14 @@ fn scope_tiff(
   file
 }
 
-fn clean_tiff(pixels: Str, changes: [Tag] = [], order: ByteOrder = :little) -> List<u8> {
-  tagged(pixels, gray_tags_with(changes), order)
-}
-
 fn write_scope_tablets() {
   write_file("tablets/active/1.tif", scope_tiff("abcd"))
   write_file("tablets/placebo/1.tif", scope_tiff("efgh", orientation: 6))
 }
 
 // Expects each copy to be its sample's stripped picture, padded as for the largest of those.
-fn expect_stripped(active: [u8] = clean_tiff("abcd")) {
-  placebo = clean_tiff("efgh", [shorts(274, [6])])
+fn expect_stripped(active: [u8] = gray_tiff(order: :little)) {
+  placebo = gray_tiff([shorts(274, [6])], "efgh", :little)
   largest = max(active.size, placebo.size)
   for row in saved_key() {
     bytes = read_file_bytes("out/{row.reviewer}/{row.code}.tif") else panic("a copy is missing")
@@ -910,7 +907,7 @@ test "a label holds a file back if it's in a note, or appears once the notes are
     write_file("tablets/placebo/3.txt", "a list")
     write_file("tablets/placebo/4.txt", "the Placebo lot")
     strips = [shorts(257, [4]), longs(273, [8, 16]), longs(279, [4, 4])]
-    write_file("tablets/placebo/5.tif", clean_tiff("plac2027ebo!", strips))
+    write_file("tablets/placebo/5.tif", gray_tiff(strips, "plac2027ebo!", :little))
     expect run_command(deal_args("tablets", options: "--strip")).stdout == """
       held back placebo/2.tif: it has placebo at byte 41
       held back placebo/3.txt: {unstrippable}
@@ -931,7 +928,7 @@ test "damaged and misnamed pictures are held back, and the rest are dealt" with 
     write_file("tablets/active/2.tif", whole[..whole.size - 40])
     write_file("tablets/active/3.tif", scope_tiff("mnop", next: whole.size) + second_page)
     write_file("tablets/active/4.tif", scope_tiff("qrst", next: 48))
-    write_file("tablets/active/5.tif", clean_tiff("uvwx", [longs(273, [4096])]))
+    write_file("tablets/active/5.tif", gray_tiff([longs(273, [4096])], "uvwx", :little))
     write_file("tablets/active/6.jpg", whole)
     write_file("tablets/active/7.tif", "")
     write_file("tablets/placebo/1.tif", scope_tiff("efgh", orientation: 6))
@@ -941,7 +938,7 @@ test "damaged and misnamed pictures are held back, and the rest are dealt" with 
         + "2 samples dealt, 6 held back, 0 skipped\n{two_dealt}",
     }
 
-    expect_stripped(clean_tiff("abcd", [shorts(274, [8])], :big))
+    expect_stripped(gray_tiff([shorts(274, [8])], order: :big))
   })
 }
 
@@ -969,7 +966,7 @@ test "a mix of kinds is stripped, but has no extension and isn't padded" with sc
   with_tool(() => {
     write_file("tablets/1.JPEG", baseline(segment(0xfe, "Scope 2")))
     write_file("tablets/2.png", gray_png(chunk("tEXt", "Source\0Scope 2")))
-    write_file("tablets/3.tiff", clean_tiff("abcd", [ascii(272, "Scope 2")]))
+    write_file("tablets/3.tiff", gray_tiff([ascii(272, "Scope 2")], "abcd", :little))
     expect_refusal(deal_args("tablets", options: "--strip --pad"), "--pad needs")
 
     run = run_command(deal_args("tablets", options: "--strip"))
@@ -977,7 +974,7 @@ test "a mix of kinds is stripped, but has no extension and isn't padded" with sc
     expect saved_key()
         .sorted_by(row => row.sample)
         .filter_map(row => read_file_bytes("out/{row.reviewer}/{row.code}"))
-      == [baseline(""), gray_png(""), clean_tiff("abcd")]
+      == [baseline(""), gray_png(""), gray_tiff(order: :little)]
   })
 }
 
@@ -1018,7 +1015,7 @@ test "a deal that's neither stripped nor exact warns of notes, and leaves them i
 test "the warning counts just the dealt samples that --strip would take a note from"
     with scenarios {
   with_tool(() => {
-    write_file("tablets/clean.tif", clean_tiff("abcd", [shorts(274, [each(1, 6)])]))
+    write_file("tablets/clean.tif", gray_tiff([shorts(274, [each(1, 6)])], "abcd", :little))
     write_file("tablets/damaged.tif", scope_tiff("abcd")[..100])
     write_file("tablets/labeled.tif", scope_tiff("abcd", description: "placebo"))
     write_file("tablets/.hidden.tif", scope_tiff("abcd"))
@@ -1289,8 +1286,8 @@ fn each_way_saved(rows: Str) -> Text {
 test "wherever a round's key or results are kept, the next round's reviewers see none of its codes"
     with scenarios {
   with_tool(() => {
-    write_file("tablets/F1/1.tif", clean_tiff("abcd"))
-    write_file("tablets/F2/1.tif", clean_tiff("efgh"))
+    write_file("tablets/F1/1.tif", gray_tiff(order: :little))
+    write_file("tablets/F2/1.tif", gray_tiff([], "efgh", :little))
     expect run_command(deal_args("tablets")).exit_code == 0
     rows = each(
       read_file("key.csv") else panic("there's no key"),

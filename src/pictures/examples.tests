@@ -128,6 +128,11 @@ pub fn gray_tags_with(changes: [Tag]) -> List<Tag> {
   (others + changes.filter(change => not change.numbers.is_empty())).sorted_by(tag => tag.id)
 }
 
+// Returns a TIFF that has those tags, and nothing else but its pixels.
+pub fn gray_tiff(changes: [Tag] = [], pixels: [u8] = "abcd", order: ByteOrder = :big) -> List<u8> {
+  tagged(pixels, gray_tags_with(changes), order)
+}
+
 // The changes that make it two tiles of three pixels by two, which have to be at offset 8.
 pub fn two_tiles() -> List<Tag> {
   [

@@ -1,11 +1,7 @@
 import cursor { ByteOrder }
 import ./examples {
   Tag, ascii, blob, baseline, directory_at, fractions, gray_frame, gray_tags, gray_tags_with,
-  in_order, jpeg_of, longs, quantization, scan, segment, shorts, tagged, two_tiles,
-}
-
-fn gray(changes: [Tag] = [], pixels: [u8] = "abcd", order: ByteOrder = :big) -> List<u8> {
-  tagged(pixels, gray_tags_with(changes), order)
+  gray_tiff, in_order, jpeg_of, longs, quantization, scan, segment, shorts, tagged, two_tiles,
 }
 
 // Returns the file with the last four bytes of a tag's entry replaced.
@@ -44,9 +40,9 @@ fn many_settings() -> List<Tag> {
 test "a picture with no notes is unchanged, if it's laid out as the copies are" {
   order = each(ByteOrder.all)
   clean = each(
-    gray(many_settings(), "abcd", order),
-    gray([shorts(274, [6])], "abcd", order),
-    gray(two_tiles(), "abcdefghijkl", order),
+    gray_tiff(many_settings(), "abcd", order),
+    gray_tiff([shorts(274, [6])], "abcd", order),
+    gray_tiff(two_tiles(), "abcdefghijkl", order),
   )
   expect strip(clean) == Stripped { bytes: clean, had_notes: false }
 }
@@ -62,7 +58,7 @@ test "any notes, anywhere, are stripped to the same bytes" (
   order: ByteOrder = if is_big { :big } else { :little }
   (before, between, tail) = unused
   settings = [shorts(257, [4]), shorts(274, [8]), longs(279, [4, 4]), blob(34675, "a profile")]
-  clean = gray(settings[..] + [longs(273, [8, 12])], "abcdefgh", order)
+  clean = gray_tiff(settings[..] + [longs(273, [8, 12])], "abcdefgh", order)
 
   // The second strip is stored first.
   offsets = shorts(273, [12 + before.size + between.size, 8 + before.size])
@@ -83,36 +79,36 @@ test "any notes, anywhere, are stripped to the same bytes" (
 test "another layout, an upright orientation or a zero for alignment isn't a note" {
   end = 8 + directory_at(8, gray_tags(), :big).size
   directory_first = directory_at(8, gray_tags_with([shorts(273, [end])]), :big)
-  file = each(concat(["MM\0*\0\0\0\u{8}", directory_first, "abcd"]), gray([shorts(274, [1])]))
-  expect strip(file) == Stripped { bytes: gray(), had_notes: false }
+  file = each(concat(["MM\0*\0\0\0\u{8}", directory_first, "abcd"]), gray_tiff([shorts(274, [1])]))
+  expect strip(file) == Stripped { bytes: gray_tiff(), had_notes: false }
 
-  odd = gray([shorts(259, [5]), longs(279, [3])], "abc")
+  odd = gray_tiff([shorts(259, [5]), longs(279, [3])], "abc")
   expect strip(odd) == Stripped { bytes: odd, had_notes: false }
 }
 
 test "unused bytes and an impossible orientation are notes" {
   file = each(
-    gray([], "abcd\0\0"),
-    gray([longs(273, [9])], "\0abcd"),
-    concat([gray(), "\0"]),
-    with_field(gray(), 296, "\0\u{2}27"),
-    gray([shorts(274, [2027])]),
+    gray_tiff([], "abcd\0\0"),
+    gray_tiff([longs(273, [9])], "\0abcd"),
+    concat([gray_tiff(), "\0"]),
+    with_field(gray_tiff(), 296, "\0\u{2}27"),
+    gray_tiff([shorts(274, [2027])]),
   )
-  expect strip(file) == Stripped { bytes: gray(), had_notes: true }
+  expect strip(file) == Stripped { bytes: gray_tiff(), had_notes: true }
 }
 
 test "blocks or values that share their bytes are kept" {
   strips = [shorts(257, [6]), longs(273, [8, 12, 8]), longs(279, [4, 4, 4])]
-  shared = gray(strips, "abcdefgh")
+  shared = gray_tiff(strips, "abcdefgh")
   expect strip(shared) == Stripped { bytes: shared, had_notes: false }
 
-  file = gray([fractions(286, [72, 1])])
+  file = gray_tiff([fractions(286, [72, 1])])
   last_value = in_order(file.size - 8, 4, :big)
-  expect strip(with_field(with_field(file, 282, last_value), 283, last_value)).bytes == gray()
+  expect strip(with_field(with_field(file, 282, last_value), 283, last_value)).bytes == gray_tiff()
 }
 
 test "nothing that stays can overlap a note or another part" {
-  noted = gray([shorts(259, [5]), ascii(270, "Scope 2"), ascii(306, "2027:01:04")], "abcdefgh")
+  noted = gray_tiff([shorts(259, [5]), ascii(270, "Scope 2"), ascii(306, "2027:01:04")], "abcdefgh")
   (tag, number) = each(
     (273, 4),               // the pixels are in the header
     (279, 9),               // or run into the directory
@@ -125,18 +121,18 @@ test "nothing that stays can overlap a note or another part" {
   expect strip(with_field(noted, tag, in_order(number, 4, :big))) fails Unstrippable {}
 
   strips = [shorts(257, [4]), longs(273, [8, 10]), longs(279, [4, 4])]
-  expect strip(gray(strips, "abcdef")) fails Unstrippable {}
+  expect strip(gray_tiff(strips, "abcdef")) fails Unstrippable {}
 }
 
 test "notes may overlap each other" {
-  noted = gray([ascii(305, "Scope 2"), ascii(306, "2027:01:04")])
-  expect strip(with_field(noted, 305, in_order(noted.size - 9, 4, :big))).bytes == gray()
+  noted = gray_tiff([ascii(305, "Scope 2"), ascii(306, "2027:01:04")])
+  expect strip(with_field(noted, 305, in_order(noted.size - 9, 4, :big))).bytes == gray_tiff()
 }
 
 test "a file that's cut short is refused, and so is a BigTIFF" {
-  whole = gray([ascii(306, "2027:01:04")], "abcd", each(ByteOrder.all))
+  whole = gray_tiff([ascii(306, "2027:01:04")], "abcd", each(ByteOrder.all))
   for size in 0..whole.size { expect strip(whole[..size]) fails Unstrippable {} }
-  expect strip(gray().replace_first("*", "+")) fails Unstrippable {}
+  expect strip(gray_tiff().replace_first("*", "+")) fails Unstrippable {}
 }
 
 // Where the second directory is, in the files below.
@@ -168,7 +164,7 @@ test "a thumbnail is a note, before or after the page or below it" {
   (one, other) = (gray_tags_with([longs(254, [0])]), each_thumbnail())
   is_chained = each(true, false)
   file = each(two_directories(one, other, is_chained), two_directories(other, one, is_chained))
-  expect strip(file) == Stripped { bytes: gray(), had_notes: true }
+  expect strip(file) == Stripped { bytes: gray_tiff(), had_notes: true }
   expect strip(file[..file.size - 1]) fails Unstrippable {}
 }
 
@@ -182,7 +178,7 @@ test "a second page or a mask is refused, and so are two thumbnails with no page
 }
 
 test "a lone directory is the page, however it's marked" {
-  expect strip(gray([longs(254, [1])])) == Stripped { bytes: gray(), had_notes: true }
+  expect strip(gray_tiff([longs(254, [1])])) == Stripped { bytes: gray_tiff(), had_notes: true }
 }
 
 test "directories that loop or lead out of the file are refused" {
@@ -191,13 +187,14 @@ test "directories that loop or lead out of the file are refused" {
 }
 
 test "what follows an uncompressed strip's last row is a note" {
-  expect strip(gray([longs(279, [8])], "abcd2027")) == Stripped { bytes: gray(), had_notes: true }
+  expect strip(gray_tiff([longs(279, [8])], "abcd2027"))
+    == Stripped { bytes: gray_tiff(), had_notes: true }
 }
 
 fn jpeg_compressed(in_tables: [u8], in_strip: [u8]) -> List<u8> {
   pixels = jpeg_of([in_strip, gray_frame(), scan([1])])
   tables = blob(347, jpeg_of([in_tables, quantization()]))
-  gray([shorts(259, [7]), longs(279, [pixels.size]), tables], pixels)
+  gray_tiff([shorts(259, [7]), longs(279, [pixels.size]), tables], pixels)
 }
 
 test "the notes in JPEG-compressed strips and tables go" {
@@ -215,6 +212,6 @@ test "damaged JPEG pixel data is copied as it's stored" {
 test "with any other compression, nothing is taken for JPEG" {
   pixels = baseline(segment(0xfe, "just pixels"))
   settings = [shorts(259, [5]), longs(279, [pixels.size])]
-  expect strip(gray(settings[..] + [blob(347, "Scope 2")], pixels))
-    == Stripped { bytes: gray(settings, pixels), had_notes: true }
+  expect strip(gray_tiff(settings[..] + [blob(347, "Scope 2")], pixels))
+    == Stripped { bytes: gray_tiff(settings, pixels), had_notes: true }
 }
