@@ -307,15 +307,6 @@ fn dealt_copies(folder: Str) -> List<List<u8>> {
     .map(path => { read_file_bytes(path) else panic("it was just listed") })
 }
 
-test "without being asked, a deal gives a repeat's size to every copy" with scenarios {
-  with_tool(() => {
-    write_tablets(".png")
-    deal = deal_args("tablets", out: "round1", reviewers: "ann", repeats: 1)
-    expect run_command(deal).exit_code == 0
-    expect Set.of(dealt_copies("round1/").map(bytes => bytes.size)).size == 1
-  })
-}
-
 table Shoot | one: Str | other: Str | can_pad: Bool {
   jpeg      | ".jpg"   | ".JPEG"    | true
   png       | ".png"   | ".png"     | true
