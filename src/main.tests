@@ -1,9 +1,6 @@
 // These tests run the real main on a simulated machine.
 import codec
-import cursor { ByteOrder }
-import file_details
 import sha256
-import sim
 import system
 import tasks
 import server/scenarios {
@@ -12,27 +9,18 @@ import server/scenarios {
 }
 import ./key
 import ./pictures/examples {
-  ascii, baseline, chunk, gray_tags_with, gray_tiff, longs, png_header, png_of, segment, shorts,
-  tagged,
+  ascii, baseline, chunk, gray_tiff, longs, png_header, png_of, segment, shorts,
 }
+import ./scenes/helpers/deals {
+  deal_args, dealt_copies, expect_files, expect_stripped, expect_whole_set, held_back_line,
+  picture_at, saved_key, two_dealt, two_each, unstrippable,
+}
+import ./scenes/helpers/machine {
+  expect_refusal, files_below, has_folder, make_link, run_paused, set_mode,
+}
+import ./scenes/helpers/studies { scope_tiff, write_scope_tablets, write_tablets, write_week_one }
 
 const clean_samples: List<Text> = ["in/a/1.jpg", "in/a/2.jpg", "in/b/1.JPG"]
-
-// Returns the arguments of a deal. With `repeats: none`, they leave that option out.
-fn deal_args(
-  tree: Str = "in",
-  out: Str = "out",
-  key: Str = "key.csv",
-  labels: Str = "labels",
-  reviewers: Str = "ann,bob",
-  reviews: Int = 1,
-  repeats: Int? = 0,
-  options: Str = "",
-) -> Text {
-  repeats_option = if repeats is some(count) { "--repeats {count}" } else { "" }
-  "deal {tree} --out {out} --key {key} --labels {labels} --reviewers '{reviewers}' "
-    + "--reviews {reviews} {repeats_option} {options}"
-}
 
 fn with_tool(scene: fn()) {
   scenarios.run(main, autostart: false, () => {
@@ -41,69 +29,6 @@ fn with_tool(scene: fn()) {
     write_file("labels", "placebo\n")
     scene()
   })
-}
-
-fn files_below(folder: Str) -> List<Text> {
-  main_host().edit_disk(disk => disk.files.keys()).filter(path => path.starts_with(folder)).sorted()
-}
-
-fn saved_key() -> List<key.Row> {
-  key.decode(read_file("key.csv") else panic("there's no key")) catch e { panic("{e}") }
-}
-
-// Each of the clean samples has the first size, and each of their copies the second.
-const picture_size = 18
-const padded_size = 4118
-
-// Returns the picture in a copy of a clean sample, and expects all of its filler to be there.
-fn picture_at(path: Str) -> Text {
-  bytes = read_file_bytes(path) else panic("there's no {path}")
-  expect bytes.size == padded_size
-  bytes[..picture_size].utf8_lossy()
-}
-
-// The name and the bytes of a deal's instructions.
-type Instructions = (Str, [u8])
-
-// Expects a reviewer's folder to have just a file for each of their codes in the key, a sheet of
-// those codes, and any instructions.
-fn expect_files(reviewer: Str, instructions: Instructions? = none, extension: Str = ".jpg") {
-  folder = "out/{reviewer}/"
-  codes = saved_key().filter(row => row.reviewer == reviewer).map(row => row.code)
-  var others: List<Text> = ["grades.csv"]
-  if instructions is some((name, contents)) {
-    others.push(name)
-    expect read_file_bytes(folder + name) == copy contents
-  }
-
-  expect codes.is_sorted()
-  names = codes.map(code => code + extension) + others
-  expect files_below(folder) == names.map(name => folder + name).sorted()
-  expect read_file("{folder}grades.csv") == "code,grade\n" + codes.map(code => "{code},\n").join("")
-}
-
-// For a deal of the clean samples, also expects each copy to show the sample that the key says.
-fn expect_whole_set(reviewer: Str, instructions: Instructions? = none) {
-  expect_files(reviewer, instructions)
-  for row in saved_key().filter(row => row.reviewer == reviewer) {
-    expect picture_at("out/{reviewer}/{row.code}.jpg") == "picture in/{row.sample}"
-  }
-}
-
-// What a deal of the clean samples prints once it has read the tree, before it copies anything.
-const held_back_line = "held back b/2.jpg: it has placebo at byte 11\n"
-
-fn files_and_folders() -> (List<Text>, List<Text>) {
-  (files_below(""), main_host().edit_disk(disk => disk.folders.keys().sorted()))
-}
-
-// Expects a failure that has this message, prints just `stdout` and leaves nothing.
-fn expect_refusal(arguments: Str, message: Str, exit_code: Int = 1, stdout: Str = "") {
-  before = files_and_folders()
-  run = run_command(arguments)
-  expect run.stderr.contains(message)
-  expect run.exit_code == exit_code and run.stdout == stdout
-  expect files_and_folders() == before
 }
 
 test "a deal gives each clean sample to two reviewers, under the codes in its key" with scenarios {
@@ -211,11 +136,6 @@ test "the folders of any study are balanced, have their repeats and match the ke
   })
 }
 
-fn write_tablets(extension: Str) {
-  write_file("tablets/active/1{extension}", "one")
-  write_file("tablets/placebo/1{extension}", "second")
-}
-
 test "the only active photograph reaches each reviewer's folder in some deal" with scenarios {
   with_tool(() => {
     write_tablets(".jpg")
@@ -299,12 +219,6 @@ test "padded copies are all one size, and no two are alike" with scenarios {
 
     expect seen.size == 11
   })
-}
-
-fn dealt_copies(folder: Str) -> List<List<u8>> {
-  files_below(folder)
-    .filter(path => not path.ends_with("/grades.csv"))
-    .map(path => { read_file_bytes(path) else panic("it was just listed") })
 }
 
 table Shoot | one: Str | other: Str | can_pad: Bool {
@@ -407,12 +321,6 @@ test "a deal replaces nothing, and keeps its key and its folders apart" with sce
     expect run_command(deal_args(reviewers: "ann,bob,cy", reviews: 2, repeats: 1)).exit_code == 0
     expect_refusal(deal_args(key: "other.csv"), "exists")
     expect_refusal(deal_args(out: "other"), "exists")
-  })
-}
-
-fn make_link(target: Path, at: Path) {
-  main_host().edit_disk(disk => {
-    with Fs, Disk, FileInfo, FileControl = edit disk { file_details.make_symlink(target, at) }
   })
 }
 
@@ -540,12 +448,6 @@ test "a folder is a reviewer's just if it directly holds a sheet and a copy" wit
   })
 }
 
-fn set_mode(path: Path, mode: u16) {
-  main_host().edit_disk(disk => {
-    with Fs, Disk, FileInfo, FileControl = edit disk { file_details.chmod(path, mode) }
-  })
-}
-
 test "a folder that can't be listed doesn't stop a deal, or hide one above it" with scenarios {
   with_tool(() => {
     for path in ["grades.csv", "open/notes"] { write_file("place/closed/{path}", "") }
@@ -564,8 +466,6 @@ fn expect_originals() {
   expect files_below("in/") == clean_samples + ["in/b/2.jpg"]
   for path in clean_samples { expect read_file(path) == "picture {path}" }
 }
-
-fn has_folder(path: Str) -> Bool { main_host().edit_disk(disk => disk.is_folder(path)) }
 
 test "whatever fails, a reviewer's folder is whole and has its key, or isn't there" with scenarios {
   with_tool(() => {
@@ -627,19 +527,6 @@ test "what a killed deal left is recognized" with scenarios {
     write_file("out/.unfinished/ann/BBBBBBBB.jpg", "")
     expect_refusal(deal_args(repeats: 1), "hasn't finished")
   })
-}
-
-// A small deal has fewer file operations than this, as `run_paused` checks.
-const operations = 300
-
-// Runs the command, and pauses it at each of its file operations in turn to call `meanwhile`.
-// Returns both results. The second is none if the command ended before the pause.
-fn run_paused<T>(arguments: Str, meanwhile: concurrent fn() -> T) -> (CommandResult, T?) {
-  operation = each(1..=operations)
-  (run, outcome) =
-    sim.pause_at_file_operation(operation, 1m, () => run_command(arguments), _ => meanwhile())
-  if operation == operations { expect outcome is none }
-  (run, outcome)
 }
 
 test "a sample that gains a label during the deal is never handed out" with scenarios {
@@ -796,61 +683,6 @@ test "nothing is printed for a sheet or a key that doesn't fit" with scenarios {
     expect_refusal("unblind key.csv", "SHEETS", exit_code: 2)
   })
 }
-
-// A TIFF from a microscope, laid out as in the ticket that asked for --strip: the header, the
-// pixels, the notes, one value for both resolutions, and then the directory.
-fn scope_tiff(
-  pixels: Str,
-  orientation: Int? = none,
-  order: ByteOrder = :little,
-  description: Str = "Scope 2",
-  next: Int = 0,
-) -> List<u8> {
-  notes = "2027:01:04 10:00:00\0{description}\0"
-  resolution = [72, 1].flat_map(number => examples.in_order(number, 4, order))
-  body = concat([pixels, notes, List.filled(notes.size % 2, u8(0)), resolution])
-  turn = shorts(274, if orientation is some(number) { [number] } else { [] })
-
-  // Each of these is a tag, its type, its count and its offset.
-  pointers = [
-    (270, 2, description.size + 1, 32),
-    (282, 5, 1, body.size),
-    (283, 5, 1, body.size),
-  ][..] + [(306, 2, 20, 12)]
-  entries = gray_tags_with(pointers.map(pointer => longs(pointer.0, [0])) + [turn])
-  var file = tagged(body, entries, order, next)
-  for (id, type_code, count, offset) in pointers {
-    at = 12
-      + body.size
-      + 12 * (entries.find_where(entry => entry.id == id) else panic("it's there"))
-    fields = [(type_code, 2), (count, 4), (offset, 4)]
-    file[at..at + 10].copy_from(fields.flat_map(((n, size)) => examples.in_order(n, size, order)))
-  }
-
-  file
-}
-
-fn write_scope_tablets() {
-  write_file("tablets/active/1.tif", scope_tiff("abcd"))
-  write_file("tablets/placebo/1.tif", scope_tiff("efgh", orientation: 6))
-}
-
-// Expects each copy to be its sample's stripped picture, padded as for the largest of those.
-fn expect_stripped(active: [u8] = gray_tiff(order: :little)) {
-  placebo = gray_tiff([shorts(274, [6])], "efgh", :little)
-  largest = max(active.size, placebo.size)
-  for row in saved_key() {
-    bytes = read_file_bytes("out/{row.reviewer}/{row.code}.tif") else panic("a copy is missing")
-    expect bytes.starts_with(if row.sample.starts_with("active/") { active } else { placebo })
-    expect bytes.size == largest + largest / 4 + 4096
-    expect not bytes.contains("2027:") and not bytes.contains("Scope")
-    original = read_file_bytes("tablets/{row.sample}") else panic("a sample is missing")
-    expect row.sha256 == codec.hex(sha256.sha256(original))
-  }
-}
-
-const two_dealt = "ann: 1 copy\nbob: 1 copy\n"
-const unstrippable = "it isn't a picture that can be stripped"
 
 test "--strip deals padded pictures without their notes" with scenarios {
   with_tool(() => {
@@ -1226,12 +1058,6 @@ const key_rows = "code,reviewer,sample,repeat_of,sha256\nKMSLZTSN,ann,F1/1.jpg,,
   + "7692c3ad3540bb803c020b3aee66cd8887123234ea0c6e7143c0add73ff431ed\n"
 
 const is_key = "it's a key, or has a key's columns"
-const two_each = "ann: 2 copies\nbob: 2 copies\n"
-
-fn write_week_one() {
-  write_file("study/week1/F1/1.jpg", "one")
-  write_file("study/week1/F2/1.jpg", "two")
-}
 
 test "a key in the labeled tree is held back, and has no say in the copies" with scenarios {
   with_tool(() => {
