@@ -7,7 +7,6 @@ import server/scenarios {
   CommandResult, main_host, power_loss, read_file, read_file_bytes, run_command, set_disk_fault,
   start_command, write_file,
 }
-import ./key
 import ./pictures/examples {
   ascii, baseline, chunk, gray_tiff, longs, png_header, png_of, segment, shorts,
 }
@@ -20,176 +19,14 @@ import ./scenes/helpers/machine {
 }
 import ./scenes/helpers/studies { scope_tiff, write_scope_tablets, write_tablets, write_week_one }
 
-const clean_samples: List<Text> = ["in/a/1.jpg", "in/a/2.jpg", "in/b/1.JPG"]
+pub const clean_samples: List<Text> = ["in/a/1.jpg", "in/a/2.jpg", "in/b/1.JPG"]
 
-fn with_tool(scene: fn()) {
+pub fn with_tool(scene: fn()) {
   scenarios.run(main, autostart: false, () => {
     for path in clean_samples { write_file(path, "picture {path}") }
     write_file("in/b/2.jpg", "picture of PLACEBO")
     write_file("labels", "placebo\n")
     scene()
-  })
-}
-
-test "a deal gives each clean sample to two reviewers, under the codes in its key" with scenarios {
-  with_tool(() => {
-    expect run_command(deal_args(reviewers: "ann,bob,cy", reviews: 2, repeats: 1))
-      == CommandResult {
-        stdout: held_back_line
-          + "3 samples dealt, 1 held back, 0 skipped\nann: 3 copies\nbob: 3 copies\ncy: 3 copies\n",
-      }
-
-    for reviewer in ["ann", "bob", "cy"] { expect_whole_set(reviewer) }
-    rows = saved_key()
-    expect rows.size == 9 and rows.count(row => row.repeat_of is not none) == 3
-    for path in clean_samples {
-      expect Set.of(rows.filter(row => "in/{row.sample}" == path).map(row => row.reviewer)).size
-        == 2
-    }
-  })
-}
-
-// Some of these names start with others, and sort between a folder and its subfolders.
-table Place | prefix: Str {
-  top       | "study/"
-  a         | "study/a/"
-  a_dash    | "study/a-1/"
-  a_x       | "study/a/x/"
-  ab        | "study/ab/"
-}
-
-type Few = Int where 1 <= it <= 4
-type Batches = List<(Place, Few)> where 1 <= it.size <= 5
-type Repeats = Int where 0 <= it <= 2
-
-// Each of this study's samples holds its own path, so a copy says what it is without the key.
-fn write_study(batches: Batches) -> List<Text> {
-  var paths = List<Text>()
-  for (place, size) in batches {
-    for _ in 0..size { paths.push("{place.prefix}{paths.size}.jpg") }
-  }
-
-  for path in paths { write_file(path, path) }
-  paths
-}
-
-// Returns what a reviewer finds in their folder, as a code and a sample's path for each copy.
-fn copies_of(reviewer: Str) -> List<(Text, Text)> {
-  folder = "out/{reviewer}/"
-  files_below(folder).filter(path => path != "{folder}grades.csv").map(path => {
-    (Text(path.trim_prefix(folder).trim_suffix(".jpg")), read_file(path) else panic("no {path}"))
-  })
-}
-
-// Returns the key's rows for a reviewer, worked out from their folder alone.
-fn rows_from_folder(reviewer: Str) -> List<key.Row> {
-  copies = copies_of(reviewer)
-  List.filled_by(copies.size, at => {
-    (code, path) = copies[at]
-    key.Row {
-      code,
-      reviewer,
-      sample: path.trim_prefix("study/"),
-      repeat_of: copies[..at].first_where(earlier => earlier.1 == path)?.0,
-      sha256: codec.hex(sha256.sha256(path)),
-    }
-  })
-}
-
-test "the folders of any study are balanced, have their repeats and match the key" (
-  batches: Batches,
-  reviewers: Few,
-  wanted: Few,
-  repeats: Repeats,
-) with scenarios {
-  with_tool(() => {
-    paths = write_study(batches)
-    names = List.filled_by(reviewers, number => "r{number}")
-    reviews = min(wanted, reviewers)
-    command = deal_args(
-      "study",
-      reviewers: names.join(","),
-      reviews: reviews,
-      repeats: repeats,
-      options: "--exact",
-    )
-    if paths.size * reviews / reviewers < repeats {
-      expect_refusal(command, "--repeats is too high")
-      return
-    }
-
-    expect run_command(command).exit_code == 0
-    seen = names.map(name => Set.of(copies_of(name).map(shown => shown.1)))
-    for path in paths { expect seen.count(samples => samples.has(path)) == reviews }
-    for place in Place.all {
-      shares = seen.map(samples => samples.count(path => path.starts_with(place.prefix)))
-      expect shares.all(one => shares.all(other => one <= other + 1))
-    }
-
-    rows = names.flat_map(name => rows_from_folder(name))
-    expect saved_key() == rows
-    expect Set.of(rows.map(row => row.code)).size == rows.size
-    expect Set.of(rows.filter_map(row => row.repeat_of)).size == repeats * reviewers
-    for name in names {
-      expect rows.count(row => row.reviewer == name and row.repeat_of is not none) == repeats
-    }
-  })
-}
-
-test "the only active photograph reaches each reviewer's folder in some deal" with scenarios {
-  with_tool(() => {
-    write_tablets(".jpg")
-    write_file("tablets/placebo/2.jpg", "the third")
-    var folders = Set<Text>()
-    for round in 0..60 {
-      deal =
-        deal_args("tablets", out: "round{round}", key: "key{round}.csv", reviewers: "ann,bob,cy")
-      expect run_command(deal) == CommandResult {
-        stdout: "3 samples dealt, 0 held back, 0 skipped\nann: 1 copy\nbob: 1 copy\ncy: 1 copy\n",
-      }
-
-      for name in ["ann", "bob", "cy"] {
-        for path in files_below("round{round}/{name}/") {
-          if read_file_bytes(path) is some(bytes) and bytes.starts_with("one") { folders.add(name) }
-        }
-      }
-    }
-
-    expect folders.size == 3
-  })
-}
-
-test "a file with a label in Windows-1252 is held back" with scenarios {
-  with_tool(() => {
-    write_tablets(".jpg")
-    write_file("labels", "Formula–A\nŒstradiol\n")
-    write_file("tablets/active/2.jpg", "\u{8c}stradiol")  // Its bytes begin C2 8C.
-    write_file("tablets/active/3.jpg", concat(["Formula", [0x96], "A"]))
-    expect run_command(deal_args("tablets", options: "--exact")) == CommandResult {
-      stdout: """
-        held back active/2.jpg: it has "Œstradiol" at byte 1
-        held back active/3.jpg: it has "Formula–A" at byte 0
-        2 samples dealt, 2 held back, 0 skipped
-        ann: 1 copy
-        bob: 1 copy
-
-        """,
-    }
-  })
-}
-
-test "what's skipped is reported, and reaches no reviewer" with scenarios {
-  with_tool(() => {
-    write_file("in/a/.notes", "a is the placebo")
-    make_link("labels", "in/link.jpg")
-    expect run_command(deal_args(reviewers: "ann,bob,cy", reviews: 2, repeats: 1)).stdout
-        .lines()[1..4]
-      == [
-        "skipped a/.notes: it's hidden",
-        "skipped link.jpg: it isn't a regular file",
-        "3 samples dealt, 1 held back, 2 skipped",
-      ]
-    for reviewer in ["ann", "bob", "cy"] { expect_whole_set(reviewer) }
   })
 }
 
@@ -272,44 +109,10 @@ test "filler doesn't finish a label that a sample ends with the start of" with s
   })
 }
 
-test "copies can't be both padded and exact" with scenarios {
-  with_tool(() => {
-    expect_refusal(deal_args(options: "--pad --exact"), "--pad and --exact", exit_code: 2)
-  })
-}
-
 test "only pictures are padded" with scenarios {
   with_tool(() => {
     write_file("in/b/3.csv", "1,2")
     expect_refusal(deal_args(options: "--pad"), "--pad needs", stdout: held_back_line)
-  })
-}
-
-test "a deal that can't be made is refused" with scenarios {
-  with_tool(() => {
-    expect_refusal(deal_args(reviews: 3), "more than the number", exit_code: 2)
-    expect_refusal(deal_args(reviews: 0), "--reviews", exit_code: 2)
-    expect_refusal(deal_args(reviewers: "ann, Ann", reviews: 2), "someone twice", exit_code: 2)
-    for name in ["", "..", "a/b"] {
-      expect_refusal(deal_args(reviewers: "ann,{name}"), "a reviewer's name", exit_code: 2)
-    }
-
-    expect_refusal(deal_args(repeats: none), "gets only 1 of", stdout: held_back_line)
-    write_file("labels", "picture")
-    held = ["a/1.jpg", "a/2.jpg", "b/1.JPG", "b/2.jpg"].map(
-      path => "held back {path}: it has picture at byte 0\n"
-    )
-    expect_refusal(deal_args(), "no sample to deal", stdout: held.join(""))
-    write_file("labels", "")
-    expect_refusal(deal_args(), "lists no label")
-  })
-}
-
-test "an option that's given twice is refused, so that neither is ignored" with scenarios {
-  with_tool(() => {
-    write_file("more", "formula-a\n")
-    again = each("--labels more", "--reviewers dee,eve", "--reviews 1", "--key other.csv")
-    expect_refusal(deal_args(options: again), "was given twice", exit_code: 2)
   })
 }
 
@@ -697,17 +500,6 @@ test "--strip deals padded pictures without their notes" with scenarios {
   })
 }
 
-test "copies can't be both stripped and exact" with scenarios {
-  with_tool(() => {
-    write_scope_tablets()
-    expect_refusal(
-      deal_args("tablets", options: "--strip --exact"),
-      "--strip and --exact",
-      exit_code: 2,
-    )
-  })
-}
-
 test "a stray file has no say in a stripped deal's extension or padding" with scenarios {
   with_tool(() => {
     write_scope_tablets()
@@ -1054,94 +846,6 @@ test "if the instructions change during the deal, all reviewers get one version,
   })
 }
 
-const key_rows = "code,reviewer,sample,repeat_of,sha256\nKMSLZTSN,ann,F1/1.jpg,,"
-  + "7692c3ad3540bb803c020b3aee66cd8887123234ea0c6e7143c0add73ff431ed\n"
-
-const is_key = "it's a key, or has a key's columns"
-
-test "a key in the labeled tree is held back, and has no say in the copies" with scenarios {
-  with_tool(() => {
-    write_week_one()
-    write_file("study/key0.csv", key_rows.replace("F1", "placebo"))
-    write_file("study/key1.csv", key_rows)
-    write_file(
-      "study/results.txt",
-      "sample,reviewer,code,repeat_of,grade\nF1/1.jpg,ann,KMSLZTSN,,3\n",
-    )
-    expect run_command(deal_args("study", reviews: 2)) == CommandResult {
-      stdout: "held back key0.csv: it has placebo at byte 51\nheld back key1.csv: {is_key}\n"
-        + "held back results.txt: {is_key}\n2 samples dealt, 3 held back, 0 skipped\n{two_each}",
-    }
-
-    for folder in ["out/ann/", "out/bob/"] {
-      expect files_below(folder).map(path => path.ends_with(".jpg")) == [true, true, false]
-      expect dealt_copies(folder).map(bytes => bytes.size) == [4099, 4099]
-    }
-  })
-}
-
-test "a key is held back from among other tables" with scenarios {
-  with_tool(() => {
-    write_file("weights/F1/1.csv", "code,sample,weight\nA,1,250\n")
-    write_file("weights/F2/1.csv", "code,sample,weight\nA,1,251\n")
-    write_file("weights/F2/old.csv", key_rows.replace(",", ";"))
-    expect run_command(deal_args("weights", reviews: 2, options: "--exact")) == CommandResult {
-      stdout: "held back F2/old.csv: {is_key}\n2 samples dealt, 1 held back, 0 skipped\n{two_each}",
-    }
-  })
-}
-
-// Returns a table as it was written, or as a spreadsheet may save it again.
-fn each_way_saved(rows: Str) -> Text {
-  each(
-    Text(rows),
-    "\u{feff}" + rows.replace(",", ";").replace("\n", "\r\n"),
-    "\n" + rows.replace(",", "\t"),
-  )
-}
-
-test "wherever a round's key or results are kept, the next round's reviewers see none of its codes"
-    with scenarios {
-  with_tool(() => {
-    write_file("tablets/F1/1.tif", gray_tiff(order: :little))
-    write_file("tablets/F2/1.tif", gray_tiff([], "efgh", :little))
-    expect run_command(deal_args("tablets")).exit_code == 0
-    rows = each(
-      read_file("key.csv") else panic("there's no key"),
-      run_command("unblind key.csv out/ann/grades.csv").stdout,
-    )
-    path = each("key.csv", "F1/2.tif", "F2/old/notes")
-    write_file("tablets/{path}", each_way_saved(rows))
-
-    option = each("", "--pad", "--exact", "--strip")
-    run = run_command(
-      deal_args("tablets", out: "round2", key: "key2.csv", reviews: 2, options: option)
-    )
-    for bytes in dealt_copies("round2/") {
-      expect saved_key().all(row => not bytes.contains(row.code))
-    }
-
-    expect run == CommandResult {
-      stdout: "held back {path}: {is_key}\n2 samples dealt, 1 held back, 0 skipped\n{two_each}",
-    }
-  })
-}
-
-test "a list of labels in the wrong form stops the deal, at its first such line" with scenarios {
-  with_tool(() => {
-    write_file("in/.DS_Store", "x")
-    (list, line) = each(
-      ("Formula A\n\nplacebo, active\nsugar;starch\n", 3),
-      ("2,4-DNP\t\n \"placebo\"\n", 2),
-      ("placebo,\nactive,\n", 1),
-      ("placebo\tF1\n", 1),
-      ("\{\\rtf1\\ansi\r\nplacebo\\par\r\n}\r\n\0", 1),  // WordPad ends its files with a zero.
-    )
-    write_file("labels", list)
-    expect_refusal(deal_args(), "line {line} isn't a plain label. Put one plain label on each line")
-  })
-}
-
 test "a tree that holds a reviewer's folder is refused, unless that's hidden" with scenarios {
   with_tool(() => {
     write_week_one()
@@ -1204,35 +908,6 @@ test "of two deals at once, neither takes the other's copies for samples" with s
     (paused, meanwhile) = each((inner, outer), (outer, inner))
     _ = run_paused(paused, () => run_command(meanwhile))
     if read_file("key2.csv") is some(rows) { expect not rows.contains("round1/") }
-  })
-}
-
-test "a label that's escaped by number holds a file back" with scenarios {
-  with_tool(() => {
-    pictures = [
-      "<x>plac&#233;bo</x>",
-      "&#65;&amp; PLAC&#xC9;BO",
-      "<x>&#112;lac&#x00e9;b&#0111;</x>",
-      "<x>R&#38;D&gt;lot</x>",
-      "<x>R&amp;D>lot</x>",
-      "with 2,4-dnp",
-      "<x>plac&#234;bo plac&#233bo</x>",
-      "&#99999999999999999999;&#xD800;&#;&#x",
-    ]
-    for at, picture in pictures { write_file("tablets/F1/{at + 1}.jpg", picture) }
-    write_file("labels", "placébo\nR&D>lot\n2,4-DNP\t\n")
-    expect run_command(deal_args("tablets", reviews: 2)) == CommandResult {
-      stdout: """
-        held back F1/1.jpg: it has "placébo" at byte 3
-        held back F1/2.jpg: it has "placébo" at byte 11
-        held back F1/3.jpg: it has "placébo" at byte 3
-        held back F1/4.jpg: it has "R&D>lot" at byte 3
-        held back F1/5.jpg: it has "R&D>lot" at byte 3
-        held back F1/6.jpg: it has "2,4-DNP" at byte 5
-        2 samples dealt, 6 held back, 0 skipped
-        {two_each}
-        """,
-    }
   })
 }
 
