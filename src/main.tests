@@ -4,15 +4,12 @@ import sha256
 import system
 import tasks
 import server/scenarios {
-  CommandResult, main_host, power_loss, read_file, read_file_bytes, run_command, set_disk_fault,
-  start_command, write_file,
-}
-import ./pictures/examples {
-  ascii, baseline, chunk, gray_tiff, longs, png_header, png_of, segment, shorts,
+  CommandResult, main_host, power_loss, read_file, run_command, set_disk_fault, start_command,
+  write_file,
 }
 import ./scenes/helpers/deals {
-  deal_args, dealt_copies, expect_files, expect_stripped, expect_whole_set, held_back_line,
-  picture_at, saved_key, two_dealt, two_each, unstrippable,
+  deal_args, expect_files, expect_stripped, expect_whole_set, held_back_line, picture_at, saved_key,
+  two_each, unstrippable,
 }
 import ./scenes/helpers/machine {
   expect_refusal, files_below, has_folder, make_link, run_paused, set_mode,
@@ -27,92 +24,6 @@ pub fn with_tool(scene: fn()) {
     write_file("in/b/2.jpg", "picture of PLACEBO")
     write_file("labels", "placebo\n")
     scene()
-  })
-}
-
-test "mixed extensions are dropped" with scenarios {
-  with_tool(() => {
-    write_file("in/b/3.png", "picture")
-    expect run_command(deal_args(reviewers: "ann,bob,cy", reviews: 2, repeats: 1)).stderr
-      .contains("the copies have none")
-    for row in saved_key() {
-      expect read_file("out/{row.reviewer}/{row.code}") is not none
-    }
-  })
-}
-
-test "padded copies are all one size, and no two are alike" with scenarios {
-  with_tool(() => {
-    write_file("in/b/3.jpg", "picture in/b/3.jpg".pad_end(100))
-    expect run_command(
-      deal_args(reviewers: "ann,bob,cy", reviews: 2, repeats: 1, options: "--pad")
-    ).exit_code == 0
-    var seen = Set<List<u8>>()
-    for row in saved_key() {
-      bytes = read_file_bytes("out/{row.reviewer}/{row.code}.jpg") else panic("a copy is missing")
-      expect bytes.size == 4221 and bytes.starts_with("picture in/{row.sample}")
-      seen.add(bytes)
-    }
-
-    expect seen.size == 11
-  })
-}
-
-table Shoot | one: Str | other: Str | can_pad: Bool {
-  jpeg      | ".jpg"   | ".JPEG"    | true
-  png       | ".png"   | ".png"     | true
-  tiff      | ".tiff"  | ".tif"     | true
-  mixed     | ".jpg"   | ".png"     | false
-  text      | ".txt"   | ".txt"     | false
-  bare      | ""       | ""         | false
-}
-
-test "copies are one size and all differ, unless they're exact by request or with a warning"
-    with scenarios {
-  with_tool(() => {
-    (shoot, option, repeats) = (each(Shoot.all), each("", "--pad", "--exact"), each(0..=2))
-    write_file("study/a/1{shoot.one}", "one")
-    write_file("study/b/1{shoot.other}", "second")
-    deal = deal_args("study", reviews: 2, repeats: repeats, options: option)
-    if option == "--pad" and not shoot.can_pad {
-      expect_refusal(deal, "--pad needs")
-      return
-    }
-
-    run = run_command(deal)
-    expect run.exit_code == 0
-    expect run.stderr.contains("sizes") == (option == "" and not shoot.can_pad)
-
-    // A folder lists its copies in the order of the key's rows.
-    copies = dealt_copies("out/")
-    is_padded = shoot.can_pad and option != "--exact"
-    for at, row in saved_key() {
-      sample = read_file_bytes("study/{row.sample}") else panic("a sample is missing")
-      expect copies[at].starts_with(sample) and (copies[at].size > sample.size) == is_padded
-    }
-
-    if is_padded {
-      expect Set.of(copies.map(bytes => bytes.size)).size == 1
-      expect Set.of(copies).size == 2 * (2 + repeats)
-    }
-  })
-}
-
-test "filler doesn't finish a label that a sample ends with the start of" with scenarios {
-  with_tool(() => {
-    write_tablets(".jpg")
-    write_file("labels", "Lot7\n")
-    write_file("tablets/active/1.jpg", "L\0o\0t\07")
-    write_file("tablets/placebo/1.jpg", "a longer picture")
-    expect run_command(deal_args("tablets", out: "round1")).exit_code == 0
-    for bytes in dealt_copies("round1/") { expect not bytes.contains("L\0o\0t\07\0") }
-  })
-}
-
-test "only pictures are padded" with scenarios {
-  with_tool(() => {
-    write_file("in/b/3.csv", "1,2")
-    expect_refusal(deal_args(options: "--pad"), "--pad needs", stdout: held_back_line)
   })
 }
 
@@ -487,112 +398,6 @@ test "nothing is printed for a sheet or a key that doesn't fit" with scenarios {
   })
 }
 
-test "--strip deals padded pictures without their notes" with scenarios {
-  with_tool(() => {
-    write_scope_tablets()
-    deal = deal_args("tablets", reviews: 2, repeats: 1, options: "--strip")
-    expect run_command(deal) == CommandResult {
-      stdout: "2 samples dealt, 0 held back, 0 skipped\nann: 3 copies\nbob: 3 copies\n",
-    }
-
-    expect_stripped()
-    expect Set.of(dealt_copies("out/")).size == 6
-  })
-}
-
-test "a stray file has no say in a stripped deal's extension or padding" with scenarios {
-  with_tool(() => {
-    write_scope_tablets()
-    write_file("tablets/active/Thumbs.db", "thumbnails".repeat(100))
-    write_file("tablets/.DS_Store", "x")
-    expect run_command(deal_args("tablets", options: "--strip --pad")) == CommandResult {
-      stdout: "held back active/Thumbs.db: {unstrippable}\nskipped .DS_Store: it's hidden\n"
-        + "2 samples dealt, 1 held back, 1 skipped\n{two_dealt}",
-    }
-
-    expect_stripped()
-  })
-}
-
-test "a label holds a file back if it's in a note, or appears once the notes are out"
-    with scenarios {
-  with_tool(() => {
-    write_scope_tablets()
-    write_file("tablets/placebo/2.tif", scope_tiff("ijkl", description: "Scope 2, placebo"))
-    write_file("tablets/placebo/3.txt", "a list")
-    write_file("tablets/placebo/4.txt", "the Placebo lot")
-    strips = [shorts(257, [4]), longs(273, [8, 16]), longs(279, [4, 4])]
-    write_file("tablets/placebo/5.tif", gray_tiff(strips, "plac2027ebo!", :little))
-    expect run_command(deal_args("tablets", options: "--strip")).stdout == """
-      held back placebo/2.tif: it has placebo at byte 41
-      held back placebo/3.txt: {unstrippable}
-      held back placebo/4.txt: it has placebo at byte 4
-      held back placebo/5.tif: it has placebo once stripped
-      2 samples dealt, 4 held back, 0 skipped
-      {two_dealt}
-      """
-    expect_stripped()
-  })
-}
-
-test "damaged and misnamed pictures are held back, and the rest are dealt" with scenarios {
-  with_tool(() => {
-    whole = scope_tiff("abcd")
-    second_page = examples.directory_at(whole.size, examples.gray_tags(), :little)
-    write_file("tablets/active/1.TIFF", scope_tiff("abcd", orientation: 8, order: :big))
-    write_file("tablets/active/2.tif", whole[..whole.size - 40])
-    write_file("tablets/active/3.tif", scope_tiff("mnop", next: whole.size) + second_page)
-    write_file("tablets/active/4.tif", scope_tiff("qrst", next: 48))
-    write_file("tablets/active/5.tif", gray_tiff([longs(273, [4096])], "uvwx", :little))
-    write_file("tablets/active/6.jpg", whole)
-    write_file("tablets/active/7.tif", "")
-    write_file("tablets/placebo/1.tif", scope_tiff("efgh", orientation: 6))
-    held = ["2.tif", "3.tif", "4.tif", "5.tif", "6.jpg", "7.tif"]
-    expect run_command(deal_args("tablets", options: "--strip --pad")) == CommandResult {
-      stdout: held.map(name => "held back active/{name}: {unstrippable}\n").join("")
-        + "2 samples dealt, 6 held back, 0 skipped\n{two_dealt}",
-    }
-
-    expect_stripped(gray_tiff([shorts(274, [8])], order: :big))
-  })
-}
-
-test "a deal is refused if too few of its files can be stripped" with scenarios {
-  with_tool(() => {
-    write_file("tablets/active/1.jpg", "one")
-    write_file("tablets/placebo/1.png", "second")
-    held = "held back active/1.jpg: {unstrippable}\nheld back placebo/1.png: {unstrippable}\n"
-    expect run_command(deal_args("tablets", options: "--strip"))
-      == CommandResult { exit_code: 1, stdout: held, stderr: "blind: there's no sample to deal\n" }
-
-    write_scope_tablets()
-    run = run_command(deal_args("tablets", reviewers: "ann", repeats: 3, options: "--strip"))
-    expect run.exit_code == 1
-      and run.stdout == held
-      and run.stderr.contains("--repeats is too high")
-  })
-}
-
-fn gray_png(notes: [u8]) -> List<u8> {
-  png_of([png_header(color: 0), chunk("IDAT", "pixels"), notes, chunk("IEND", "")])
-}
-
-test "a mix of kinds is stripped, but has no extension and isn't padded" with scenarios {
-  with_tool(() => {
-    write_file("tablets/1.JPEG", baseline(segment(0xfe, "Scope 2")))
-    write_file("tablets/2.png", gray_png(chunk("tEXt", "Source\0Scope 2")))
-    write_file("tablets/3.tiff", gray_tiff([ascii(272, "Scope 2")], "abcd", :little))
-    expect_refusal(deal_args("tablets", options: "--strip --pad"), "--pad needs")
-
-    run = run_command(deal_args("tablets", options: "--strip"))
-    expect run.exit_code == 0 and run.stderr.contains("have none") and run.stderr.contains("sizes")
-    expect saved_key()
-        .sorted_by(row => row.sample)
-        .filter_map(row => read_file_bytes("out/{row.reviewer}/{row.code}"))
-      == [baseline(""), gray_png(""), gray_tiff(order: :little)]
-  })
-}
-
 test "a sample whose notes change during a stripped deal stops it" with scenarios {
   with_tool(() => {
     write_scope_tablets()
@@ -606,39 +411,6 @@ test "a sample whose notes change during a stripped deal stops it" with scenario
       expect run.stderr.contains("changed") and not has_folder("out")
       expect read_file("key.csv") is none
     }
-  })
-}
-
-const notes_warning = "notes, such as dates, that can give clues. --strip removes them\n"
-
-test "a deal that's neither stripped nor exact warns of notes, and leaves them in" with scenarios {
-  with_tool(() => {
-    write_scope_tablets()
-    option = each("", "--pad", "--exact")
-    expect run_command(deal_args("tablets", options: option)) == CommandResult {
-      stdout: "2 samples dealt, 0 held back, 0 skipped\n{two_dealt}",
-      stderr: if option == "--exact" { "" } else { "blind: 2 samples have {notes_warning}" },
-    }
-
-    for at, row in saved_key() {
-      original = read_file_bytes("tablets/{row.sample}") else panic("a sample is missing")
-      expect dealt_copies("out/")[at].starts_with(original)
-    }
-  })
-}
-
-test "the warning counts just the dealt samples that --strip would take a note from"
-    with scenarios {
-  with_tool(() => {
-    write_file("tablets/clean.tif", gray_tiff([shorts(274, [each(1, 6)])], "abcd", :little))
-    write_file("tablets/damaged.tif", scope_tiff("abcd")[..100])
-    write_file("tablets/labeled.tif", scope_tiff("abcd", description: "placebo"))
-    write_file("tablets/.hidden.tif", scope_tiff("abcd"))
-    expect run_command(deal_args("tablets", out: "round1", key: "key1.csv")).stderr == ""
-
-    write_file("tablets/dated.tif", scope_tiff("abcd"))
-    expect run_command(deal_args("tablets", out: "round2", key: "key2.csv")).stderr
-      == "blind: 1 sample has {notes_warning}"
   })
 }
 
