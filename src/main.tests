@@ -4,6 +4,8 @@ import server/scenarios { write_file }
 
 pub const clean_samples: List<Text> = ["in/a/1.jpg", "in/a/2.jpg", "in/b/1.JPG"]
 
+// The machine starts with a tree in in/, which has the clean samples and one with a label, and with
+// a list of that label in the file `labels`.
 pub fn with_tool(scene: fn()) {
   scenarios.run(main, autostart: false, () => {
     for path in clean_samples { write_file(path, "picture {path}") }

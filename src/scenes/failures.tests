@@ -7,7 +7,7 @@ import ../main { clean_samples, with_tool }
 import ./helpers/deals { deal_args, expect_whole_set, held_back_line }
 import ./helpers/machine { expect_refusal, files_below, has_folder }
 
-// A small deal has fewer syncs than this, as the test checks.
+// A small deal has fewer syncs than this, as the test that uses it checks.
 const syncs = 30
 
 fn expect_originals() {

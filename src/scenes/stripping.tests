@@ -5,7 +5,7 @@ import ../pictures/examples {
   ascii, baseline, chunk, gray_tiff, longs, png_header, png_of, segment, shorts,
 }
 import ./helpers/deals {
-  deal_args, dealt_copies, expect_stripped, saved_key, two_dealt, unstrippable,
+  deal_args, dealt_copies, expect_stripped, saved_key, one_each, unstrippable,
 }
 import ./helpers/machine { expect_refusal }
 import ./helpers/studies { scope_tiff, write_scope_tablets }
@@ -36,7 +36,7 @@ test "a stray file has no say in a stripped deal's extension or padding" with sc
     write_file("tablets/.DS_Store", "x")
     expect run_command(deal_args("tablets", options: "--strip --pad")) == CommandResult {
       stdout: "held back active/Thumbs.db: {unstrippable}\nskipped .DS_Store: it's hidden\n"
-        + "2 samples dealt, 1 held back, 1 skipped\n{two_dealt}",
+        + "2 samples dealt, 1 held back, 1 skipped\n{one_each}",
     }
 
     expect_stripped()
@@ -58,7 +58,7 @@ test "a label holds a file back if it's in a note, or appears once the notes are
       held back placebo/4.txt: it has placebo at byte 4
       held back placebo/5.tif: it has placebo once stripped
       2 samples dealt, 4 held back, 0 skipped
-      {two_dealt}
+      {one_each}
       """
     expect_stripped()
   })
@@ -79,7 +79,7 @@ test "damaged and misnamed pictures are held back, and the rest are dealt" with 
     held = ["2.tif", "3.tif", "4.tif", "5.tif", "6.jpg", "7.tif"]
     expect run_command(deal_args("tablets", options: "--strip --pad")) == CommandResult {
       stdout: held.map(name => "held back active/{name}: {unstrippable}\n").join("")
-        + "2 samples dealt, 6 held back, 0 skipped\n{two_dealt}",
+        + "2 samples dealt, 6 held back, 0 skipped\n{one_each}",
     }
 
     expect_stripped(gray_tiff([shorts(274, [8])], order: :big))
@@ -123,7 +123,7 @@ test "a deal that's neither stripped nor exact warns of notes, and leaves them i
     write_scope_tablets()
     option = each("", "--pad", "--exact")
     expect run_command(deal_args("tablets", options: option)) == CommandResult {
-      stdout: "2 samples dealt, 0 held back, 0 skipped\n{two_dealt}",
+      stdout: "2 samples dealt, 0 held back, 0 skipped\n{one_each}",
       stderr: if option == "--exact" { "" } else { "blind: 2 samples have {notes_warning}" },
     }
 

@@ -25,8 +25,10 @@ pub fn deal_args(
 // What a deal of the clean samples prints once it has read the tree, before it copies anything.
 pub const held_back_line = "held back b/2.jpg: it has placebo at byte 11\n"
 
-pub const two_dealt = "ann: 1 copy\nbob: 1 copy\n"
+// How the report of a deal to Ann and Bob ends.
+pub const one_each = "ann: 1 copy\nbob: 1 copy\n"
 pub const two_each = "ann: 2 copies\nbob: 2 copies\n"
+
 pub const unstrippable = "it isn't a picture that can be stripped"
 
 pub fn saved_key() -> List<key.Row> {
@@ -78,7 +80,8 @@ pub fn expect_whole_set(reviewer: Str, instructions: Instructions? = none) {
   }
 }
 
-// Expects each copy to be its sample's stripped picture, padded as for the largest of those.
+// For a deal of the scope's tablets, expects each copy to be its sample's stripped picture, padded
+// as for the largest of those.
 pub fn expect_stripped(active: [u8] = gray_tiff(order: :little)) {
   placebo = gray_tiff([shorts(274, [6])], "efgh", :little)
   largest = max(active.size, placebo.size)

@@ -13,8 +13,8 @@ pub fn write_week_one() {
   write_file("study/week1/F2/1.jpg", "two")
 }
 
-// A TIFF from a microscope, laid out as in the ticket that asked for --strip: the header, the
-// pixels, the notes, one value for both resolutions, and then the directory.
+// A TIFF from a microscope, which has the header, the pixels, the notes, one value for both
+// resolutions, and then the directory.
 pub fn scope_tiff(
   pixels: Str,
   orientation: Int? = none,
