@@ -180,6 +180,14 @@ test "an earlier deal's key or results can't be the instructions" with scenarios
   })
 }
 
+// In the tree, such a file is held back for its label.
+test "instructions that are a key with a label are refused as a key" with scenarios {
+  with_tool(() => {
+    write_file("old.csv", "code,reviewer,sample,repeat_of,sha256\nBKRTWZDL,ann,placebo/1.jpg,,\n")
+    expect_unusable("old.csv", "it's a key, or has a key's columns")
+  })
+}
+
 test "whatever fails, a reviewer's folder has all of the instructions, or isn't there"
     with scenarios {
   with_tool(() => {

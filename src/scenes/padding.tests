@@ -1,5 +1,5 @@
 // The copies' extensions, sizes and filler.
-import server/scenarios { read_file, read_file_bytes, run_command, write_file }
+import server/scenarios { CommandResult, read_file, read_file_bytes, run_command, write_file }
 import ../main { with_tool }
 import ./helpers/deals { deal_args, dealt_copies, held_back_line, saved_key }
 import ./helpers/machine { expect_refusal }
@@ -12,6 +12,22 @@ test "mixed extensions are dropped" with scenarios {
       .contains("the copies have none")
     for row in saved_key() {
       expect read_file("out/{row.reviewer}/{row.code}") is not none
+    }
+  })
+}
+
+test "a mix of kinds is dealt with two warnings, and reported in the reviewers' own order"
+    with scenarios {
+  with_tool(() => {
+    write_file("tablets/active/1.jpg", "one")
+    write_file("tablets/active/2.JPEG", "two")
+    write_file("tablets/placebo/1.png", "three")
+    deal = deal_args("tablets", reviewers: "cy, ann,bob", reviews: 2, repeats: none)
+    expect run_command(deal) == CommandResult {
+      stdout: "3 samples dealt, 0 held back, 0 skipped\n"
+        + "cy: 4 copies\nann: 4 copies\nbob: 4 copies\n",
+      stderr: "blind: the samples' extensions would give them away, so the copies have none\n"
+        + "blind: these samples can't be padded, so the copies' sizes can give repeats away\n",
     }
   })
 }
@@ -88,5 +104,18 @@ test "only pictures are padded" with scenarios {
   with_tool(() => {
     write_file("in/b/3.csv", "1,2")
     expect_refusal(deal_args(options: "--pad"), "--pad needs", stdout: held_back_line)
+  })
+}
+
+test "what's held back is listed before --pad refuses the rest" with scenarios {
+  with_tool(() => {
+    write_file("weights/active/1.txt", "250")
+    write_file("weights/placebo/1.txt", "251")
+    write_file("weights/placebo/2.txt", "249, Placebo")
+    expect_refusal(
+      deal_args("weights", reviewers: "ann", repeats: none, options: "--pad"),
+      "--pad needs",
+      stdout: "held back placebo/2.txt: it has placebo at byte 5\n",
+    )
   })
 }

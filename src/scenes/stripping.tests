@@ -5,7 +5,7 @@ import ../pictures/examples {
   ascii, baseline, chunk, gray_tiff, longs, png_header, png_of, segment, shorts,
 }
 import ./helpers/deals {
-  deal_args, dealt_copies, expect_stripped, saved_key, one_each, unstrippable,
+  deal_args, dealt_copies, expect_stripped, one_each, saved_key, unstrippable,
 }
 import ./helpers/machine { expect_refusal }
 import ./helpers/studies { scope_tiff, write_scope_tablets }
