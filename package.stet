@@ -5,4 +5,4 @@ limits src/main.stet
   // It looks in every folder above --out and --key, to see whether that's a reviewer's.
   may read anything
   may edit $--out, $--key
-  only src/saving may use system.any_path
+  only src/places may use system.any_path

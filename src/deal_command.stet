@@ -8,6 +8,7 @@ import ./folders { Source }
 import ./instructions
 import ./labels { Labels }
 import ./padding { Padding }
+import ./places
 import ./samples { HoldReason, Notes, Survey }
 import ./saving
 import ./sets { TooFewToRepeat }
@@ -64,13 +65,13 @@ pub fn run(tree_path: Path, options: Options) {
   }
 
   (out, key_path) = (options.out.path(), options.key.path())
-  check_places(tree_path, out, key_path)
+  places.check_destinations(tree_path, out, key_path)
   listed = read_labels(options.labels.path())
   tree = io.Folder.open_to_read(tree_path)
 
   // The tree is listed just once, so a reviewer's folder that appears after the check isn't dealt.
   entries = samples.list(tree)
-  saving.check_has_no_set(tree_path, tree, samples.folders_in(entries))
+  places.check_tree(tree_path, tree, samples.folders_in(entries))
   notes: Notes = if options.strip { :strip } else if options.exact { :keep } else { :warn }
   survey = samples.survey(tree, entries, listed, notes)
   given = options.instructions.map(
@@ -111,27 +112,6 @@ pub fn run(tree_path: Path, options: Options) {
   if source.instructions is some(shared) {
     Console.line("each folder also has {system.unquoted_line(shared.name)}")
   }
-}
-
-fn check_places(tree: Path, out: Path, key_path: Path) {
-  saving.check_key_is_outside(out, key_path)
-  if saving.is_unfinished(out) {
-    fail error.other(
-      "{out} has a deal that hasn't finished. If it was stopped, remove it and its key"
-    )
-  }
-
-  for path in [out, key_path] {
-    saving.check_no_reviewer_gets(up_to_first_missing(path))
-    if io.is_within(path, tree) { fail error.other("{path} can't be inside the labeled tree") }
-    if io.stat_no_follow(path) is not none { fail io.error(path, :exists) }
-  }
-}
-
-// For a/b/c, returns a/b if that's missing and a isn't.
-fn up_to_first_missing(path: Path) -> Path {
-  folder = saving.folder_of(path)
-  if io.stat(folder) is none { up_to_first_missing(folder) } else { path }
 }
 
 fn read_labels(path: Path) -> Labels {

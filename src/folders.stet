@@ -1,4 +1,4 @@
-// Writes one reviewer's folder, and recognizes one.
+// Writes one reviewer's folder.
 import error
 import file_details
 import io
@@ -87,18 +87,7 @@ pub fn write_set(folder: io.Folder, set: ReviewSet, source: Source) {
   folder.sync()
 }
 
-// Whether the folder at `path` in `top` directly holds a sheet and a file that's named like a copy.
-pub fn holds_set(top: io.Folder, path: Str = "") -> Bool {
-  prefix = if path.is_empty() { "" } else { "{path}/" }
-  has_file(top, prefix + sheet_name)
-    and top.list_names(path).any(name => is_copy_name(name) and has_file(top, prefix + name))
-}
-
 pub fn is_copy_name(name: Str) -> Bool { sets.is_code(name.cut('.').0) }
-
-fn has_file(top: io.Folder, path: Str) -> Bool {
-  top.stat(path) is some(found) and found.kind is not :folder
-}
 
 // Ctrl-C is only noticed at a wait, and copying small files has none.
 fn stop_if_canceled(folder: io.Folder) {

@@ -1,65 +1,13 @@
 // Puts a deal on the disk, in such an order that a reviewer's folder is never seen before it's
 // complete and its key is safe.
-import error
 import file_details
 import io
 import sockets
-import system
 import tasks
 import ./folders { Source }
 import ./key
+import ./places { check_key_is_outside, check_no_reviewer_gets, stage_name }
 import ./sets { ReviewSet }
-
-// The reviewers' folders are built in here. No reviewer's name can start with a dot.
-const stage_name = ".unfinished"
-
-// Whether another deal is writing to `out`, or was killed while it did.
-pub fn is_unfinished(out: Path) -> Bool { io.exists("{out}/{stage_name}") }
-
-pub fn check_key_is_outside(out: Path, key_path: Path) {
-  if io.is_within(key_path, out) {
-    fail error.other("--key can't be inside --out, where a reviewer might get it")
-  }
-}
-
-// Fails if the path is at any depth in a reviewer's folder, once links are followed. It also fails
-// if the path's own folder is missing, since another deal might be about to make it.
-pub fn check_no_reviewer_gets(path: Path) {
-  var place = system.any_path(io.real_path(folder_of(path)))
-  loop {
-    // A folder that can't be listed isn't known to hold a set.
-    holds_set = folders.holds_set(io.Folder.open_to_read(place)) catch _ { false }
-    if holds_set or is_staged(place.display()) {
-      fail error.other("--out and --key can't be inside {place}, which is a reviewer's folder")
-    }
-
-    if place.display() == "/" { return }
-    place = folder_of(place)
-  }
-}
-
-// Fails if the labeled tree is a reviewer's folder, or if one of these folders in it is.
-pub fn check_has_no_set(tree_path: Path, tree: io.Folder, subfolders: [Text]) {
-  top = Text(io.real_path(tree_path))
-  for path in [Text("")] + subfolders {
-    place = if path.is_empty() { top } else { "{top}/{path}" }
-    if folders.holds_set(tree, path) or is_staged(place) {
-      fail error.other("the labeled tree can't be or hold {place}, which is a reviewer's folder")
-    }
-  }
-}
-
-// Whether a deal is building a reviewer's folder here, which has no sheet until it's nearly done.
-fn is_staged(real_path: Str) -> Bool { real_path.cut_last('/').0.ends_with("/{stage_name}") }
-
-// For a/b/c, returns a/b, and for a lone name, the working folder. With `Path.parent`, check could
-// no longer trace what's written to --out and --key.
-pub fn folder_of(path: Path) -> Path {
-  var text = path.display()
-  while text.size > 1 and text.ends_with("/") { _ = text.pop() }
-  slash = text.find_last('/') else return "."
-  system.any_path(text[..max(slash, 1)])
-}
 
 // Creates `out` with a folder for each name, and the key. If it fails or gets a signal before the
 // key is saved, it leaves nothing.
