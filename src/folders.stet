@@ -40,7 +40,7 @@ pub data Source {
 // each pass goes in the order of the codes, which is random and which the reviewer knows anyway.
 // The passes are separate so that the gaps between those times don't show how long each sample took
 // to read, which would be less for a repeat.
-pub fn write_set(folder: io.Folder, set: ReviewSet, source: Source) {
+pub fn write_folder(folder: io.Folder, set: ReviewSet, source: Source) {
   // The very bytes that are written have been searched, with their filler, whatever happened since
   // the survey.
   claim before write_copy(_, _, contents) { Labels.find(source.labels, contents) returned none }

@@ -17,7 +17,7 @@ fn source_of(surveyed: Str) -> Source {
 }
 
 fn write_one_copy(source: Source) {
-  write_set(io.Folder.open_or_create("ann"), [CodedCopy { code: "B", sample: 0 }], source)
+  write_folder(io.Folder.open_or_create("ann"), [CodedCopy { code: "B", sample: 0 }], source)
 }
 
 test "a sample is copied only if it's just as it was surveyed" {
@@ -94,7 +94,7 @@ test "copies are filled in the order of their codes, whatever their samples' ord
   for name in ["0", "1", "2"] { Fs.write_file("tree/{name}", name) }
   samples = ["0", "1", "2"].map(path => Sample { path, size: 1, digest: sha256.sha256(path) })
   set = [("B", 1), ("C", 2), ("D", 1), ("F", 0)].map(((code, sample)) => CodedCopy { code, sample })
-  write_set(io.Folder.open_or_create("ann"), set, Source { ..source_of(""), samples })
+  write_folder(io.Folder.open_or_create("ann"), set, Source { ..source_of(""), samples })
   expect Disk.write_at.calls.flat_map(call => call.args.data).starts_with("1210")
 }
 

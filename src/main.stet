@@ -11,9 +11,9 @@ claim never uses FileControl.symlink_in
 claim never uses FileControl.clone_file
 claim never uses Disk.copy_range
 
-// Only a deal changes the disk, and all that it writes are the sets and the key.
+// Only a deal changes the disk, and all that it writes are the reviewers' folders and the key.
 claim never uses files except [files.read, saving.save_deal]
-claim never uses Fs.write except [folders.write_set, io.save_new_private]
+claim never uses Fs.write except [folders.write_folder, io.save_new_private]
 claim never uses Fs.rename except [io.Folder.rename_new, io.save_new_private]
 
 // Deals laboratory samples to reviewers under random codes, and maps their grades back.

@@ -13,29 +13,29 @@ import ./sets { ReviewSet }
 // key is saved, it leaves nothing.
 pub fn save_deal(out: Path, key_path: Path, names: [Text], planned: [ReviewSet], source: Source) {
   claim before io.Folder.rename_new(_, _, _, _, _) {
-    io.save_new_private returned _ and folders.write_set never failed
+    io.save_new_private returned _ and folders.write_folder never failed
   }
 
-  // Every reviewer's set is written, once and in turn, before the key is.
-  claim before folders.write_set(_, set, _) { set == planned[folders.write_set.calls.size] }
+  // Every reviewer's folder is written from their set, once and in turn, before the key is saved.
+  claim before folders.write_folder(_, set, _) { set == planned[folders.write_folder.calls.size] }
   claim before io.save_new_private(saved, _, _) {
-    saved.bytes == key_path.bytes and folders.write_set.calls.size == names.size
+    saved.bytes == key_path.bytes and folders.write_folder.calls.size == names.size
   }
 
   // They all get the same instructions, or none.
-  claim before folders.write_set(_, _, used) { used.instructions == source.instructions }
+  claim before folders.write_folder(_, _, used) { used.instructions == source.instructions }
 
   // Where the key goes is checked once all the folders exist, and before it's saved.
   claim before io.save_new_private(saved, _, _) {
     io.is_within(saved, out) returned false
-      and after folders.write_set(_, _, _) returned _ { io.is_within(saved, out) returned false }
+      and after folders.write_folder(_, _, _) returned _ { io.is_within(saved, out) returned false }
   }
 
   // So is whether the key or the deal is in any other reviewer's folder.
   claim before io.save_new_private(saved, _, _) {
     check_no_reviewer_gets(saved) returned _
       and check_no_reviewer_gets(out) returned _
-      and after folders.write_set(_, _, _) returned _ {
+      and after folders.write_folder(_, _, _) returned _ {
         check_no_reviewer_gets(saved) returned _ and check_no_reviewer_gets(out) returned _
       }
   }
@@ -83,7 +83,7 @@ fn stage(top: io.Folder, names: [Text], planned: [ReviewSet], source: Source) ->
   for reviewer, name in names {
     path = "{stage_name}/{name}"
     top.make_folders(path)
-    folders.write_set(top.subfolder(path), planned[reviewer], source)
+    folders.write_folder(top.subfolder(path), planned[reviewer], source)
     rows.append(key.rows_for(name, planned[reviewer], source.samples))
   }
 

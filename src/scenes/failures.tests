@@ -4,7 +4,7 @@ import server/scenarios {
   power_loss, read_file, run_command, set_disk_fault, start_command, write_file,
 }
 import ../main { clean_samples, with_tool }
-import ./helpers/deals { deal_args, expect_whole_set, held_back_line }
+import ./helpers/deals { deal_args, expect_whole_folder, held_back_line }
 import ./helpers/machine { expect_refusal, files_below, has_folder }
 
 // A small deal has fewer syncs than this, as the test that uses it checks.
@@ -20,7 +20,7 @@ test "whatever fails, a reviewer's folder is whole and has its key, or isn't the
     run = simulate(() => run_command(deal_args(repeats: 1)))
     power_loss()
     for reviewer in ["ann", "bob"] {
-      if run.exit_code == 0 or has_folder("out/{reviewer}") { expect_whole_set(reviewer) }
+      if run.exit_code == 0 or has_folder("out/{reviewer}") { expect_whole_folder(reviewer) }
     }
 
     expect_originals()
@@ -61,7 +61,7 @@ test "a signal at any point on a slow disk leaves the whole deal or nothing" wit
     if read_file("key.csv") is none {
       expect not has_folder("out")
     } else {
-      for reviewer in ["ann", "bob"] { expect_whole_set(reviewer) }
+      for reviewer in ["ann", "bob"] { expect_whole_folder(reviewer) }
       expect not has_folder("out/.unfinished")
     }
   })

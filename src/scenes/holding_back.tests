@@ -2,7 +2,7 @@
 import server/scenarios { CommandResult, read_file, run_command, write_file }
 import ../main { with_tool }
 import ../pictures/examples { gray_tiff }
-import ./helpers/deals { deal_args, dealt_copies, expect_whole_set, saved_key, two_each }
+import ./helpers/deals { deal_args, dealt_copies, expect_whole_folder, saved_key, two_each }
 import ./helpers/machine { files_below, make_link }
 import ./helpers/studies { write_tablets, write_week_one }
 
@@ -70,7 +70,7 @@ test "what's skipped is reported, and reaches no reviewer" with scenarios {
         "skipped link.jpg: it isn't a regular file",
         "3 samples dealt, 1 held back, 2 skipped",
       ]
-    for reviewer in ["ann", "bob", "cy"] { expect_whole_set(reviewer) }
+    for reviewer in ["ann", "bob", "cy"] { expect_whole_folder(reviewer) }
   })
 }
 

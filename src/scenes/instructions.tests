@@ -1,7 +1,9 @@
 // Deals with --instructions.
 import server/scenarios { CommandResult, power_loss, read_file, run_command, write_file }
 import ../main { with_tool }
-import ./helpers/deals { deal_args, expect_files, expect_stripped, expect_whole_set, unstrippable }
+import ./helpers/deals {
+  deal_args, expect_files, expect_stripped, expect_whole_folder, unstrippable,
+}
 import ./helpers/machine { expect_refusal, has_folder, make_link, run_paused, set_mode }
 import ./helpers/studies { scope_tiff, write_scope_tablets, write_tablets }
 
@@ -100,7 +102,7 @@ test "the instructions keep the name that they're given by, and may be empty" wi
     make_link("third-draft", "docs/{name}")
     run = run_command(deal_args(repeats: 1, options: "--instructions 'docs/{name}'"))
     expect run.exit_code == 0 and run.stdout.ends_with("\neach folder also has {name}\n")
-    for reviewer in ["ann", "bob"] { expect_whole_set(reviewer, (name, contents)) }
+    for reviewer in ["ann", "bob"] { expect_whole_folder(reviewer, (name, contents)) }
   })
 }
 
@@ -144,7 +146,7 @@ test "instructions with a label reach no reviewer" with scenarios {
     expect run_command(
       deal_args(repeats: 1, options: "--instructions placebo-study/scale.txt")
     ).exit_code == 0
-    expect_whole_set("ann", ("scale.txt", scale))
+    expect_whole_folder("ann", ("scale.txt", scale))
   })
 }
 
@@ -196,7 +198,7 @@ test "whatever fails, a reviewer's folder has all of the instructions, or isn't 
     power_loss()
     for reviewer in ["ann", "bob"] {
       if run.exit_code == 0 or has_folder("out/{reviewer}") {
-        expect_whole_set(reviewer, ("scale.txt", scale))
+        expect_whole_folder(reviewer, ("scale.txt", scale))
       }
     }
 
@@ -217,7 +219,7 @@ test "if the instructions change during the deal, all reviewers get one version,
     if run.exit_code == 0 {
       given = read_file("out/ann/scale.txt") else panic("Ann has no instructions")
       expect (given == scale or given == changed) and not given.contains("placebo")
-      for reviewer in ["ann", "bob"] { expect_whole_set(reviewer, ("scale.txt", given)) }
+      for reviewer in ["ann", "bob"] { expect_whole_folder(reviewer, ("scale.txt", given)) }
     } else {
       expect run.stderr.contains("it has placebo") and run.stdout == "" and not has_folder("out")
     }

@@ -2,7 +2,7 @@
 import system
 import server/scenarios { CommandResult, run_command, write_file }
 import ../main { with_tool }
-import ./helpers/deals { deal_args, expect_whole_set, held_back_line, two_each }
+import ./helpers/deals { deal_args, expect_whole_folder, held_back_line, two_each }
 import ./helpers/machine { expect_refusal, make_link, set_mode }
 import ./helpers/studies { write_tablets, write_week_one }
 
@@ -67,7 +67,7 @@ test "--out and --key may be reached through a link" with scenarios {
       repeats: 1,
     )
     expect run_command(linked).exit_code == 0
-    for reviewer in ["ann", "bob", "cy"] { expect_whole_set(reviewer) }
+    for reviewer in ["ann", "bob", "cy"] { expect_whole_folder(reviewer) }
   })
 }
 

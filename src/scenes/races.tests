@@ -3,11 +3,11 @@ import codec
 import sha256
 import server/scenarios { main_host, read_file, run_command, write_file }
 import ../main { with_tool }
-import ./helpers/deals { deal_args, expect_whole_set, picture_at, saved_key }
+import ./helpers/deals { deal_args, expect_whole_folder, picture_at, saved_key }
 import ./helpers/machine { files_below, has_folder, make_link, run_paused }
 import ./helpers/studies { scope_tiff, write_scope_tablets, write_tablets, write_week_one }
 
-// Points `link` where `turned` does, and returns whether the deal had yet to begin Bob's set.
+// Points `link` where `turned` does, and returns whether the deal had yet to begin Bob's folder.
 fn turn_link() -> Bool {
   main_host().edit_disk(disk => {
     with Fs, Disk, FileInfo, FileControl = edit disk {
@@ -24,7 +24,7 @@ test "a sample that gains a label during the deal is never handed out" with scen
       run_paused(deal_args(repeats: 1), () => write_file("in/a/1.jpg", "picture of placebo"))
 
     if run.exit_code == 0 {
-      for reviewer in ["ann", "bob"] { expect_whole_set(reviewer) }
+      for reviewer in ["ann", "bob"] { expect_whole_folder(reviewer) }
     } else {
       expect run.stderr.contains("changed") and not has_folder("out")
     }
@@ -112,7 +112,7 @@ test "of two deals at once, neither leaves anything in the other's reviewers' fo
     deal = deal_args(repeats: 1)
     (paused, meanwhile) = each((deal, rival), (rival, deal))
     (_, second) = run_paused(paused, () => run_command(meanwhile))
-    if second is not none { expect_whole_set("ann") }
+    if second is not none { expect_whole_folder("ann") }
     expect not has_folder("other") and read_file("other.csv") is none and not has_folder(place)
   })
 }

@@ -4,7 +4,7 @@ import sha256
 import server/scenarios { CommandResult, read_file, read_file_bytes, run_command, write_file }
 import ../key
 import ../main { clean_samples, with_tool }
-import ./helpers/deals { deal_args, expect_whole_set, held_back_line, saved_key }
+import ./helpers/deals { deal_args, expect_whole_folder, held_back_line, saved_key }
 import ./helpers/machine { expect_refusal, files_below }
 import ./helpers/studies { write_tablets }
 
@@ -16,7 +16,7 @@ test "a deal gives each clean sample to two reviewers, under the codes in its ke
           + "3 samples dealt, 1 held back, 0 skipped\nann: 3 copies\nbob: 3 copies\ncy: 3 copies\n",
       }
 
-    for reviewer in ["ann", "bob", "cy"] { expect_whole_set(reviewer) }
+    for reviewer in ["ann", "bob", "cy"] { expect_whole_folder(reviewer) }
     rows = saved_key()
     expect rows.size == 9 and rows.count(row => row.repeat_of is not none) == 3
     for path in clean_samples {

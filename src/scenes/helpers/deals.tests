@@ -73,7 +73,7 @@ pub fn expect_files(reviewer: Str, instructions: Instructions? = none, extension
 }
 
 // For a deal of the clean samples, also expects each copy to show the sample that the key says.
-pub fn expect_whole_set(reviewer: Str, instructions: Instructions? = none) {
+pub fn expect_whole_folder(reviewer: Str, instructions: Instructions? = none) {
   expect_files(reviewer, instructions)
   for row in saved_key().filter(row => row.reviewer == reviewer) {
     expect picture_at("out/{reviewer}/{row.code}.jpg") == "picture in/{row.sample}"
