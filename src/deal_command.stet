@@ -6,6 +6,7 @@ import system
 import unicode
 import ./folders { Source }
 import ./instructions
+import ./label_list { BadList }
 import ./labels { Labels }
 import ./padding { Padding }
 import ./places
@@ -115,9 +116,7 @@ pub fn run(tree_path: Path, options: Options) {
 }
 
 fn read_labels(path: Path) -> Labels {
-  Labels.parse(io.read(path)) catch labels.BadList(problem) {
-    fail error.other("{path}: {problem}")
-  }
+  Labels.parse(io.read(path)) catch BadList(problem) { fail error.other("{path}: {problem}") }
 }
 
 fn report_left_out(survey: Survey) {

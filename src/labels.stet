@@ -1,7 +1,8 @@
-// The labels that would reveal a sample's formula, and the search for them in a file's bytes.
-import unicode
+// Searches a file's bytes for the labels that would reveal a sample's formula.
 import extra/multi_search
 import ./escapes
+import ./label_list { BadList }
+import ./spellings { forms_of, spellings_of }
 
 // One run of bytes that a label may be stored as.
 data Spelling { label: Text, bytes: List<u8> }
@@ -16,43 +17,8 @@ data Match { label: Text, start: Int, end: Int }
 // A label, and the offset in a file at which it starts.
 pub data Finding { label: Text, offset: Int }
 
-pub type BadList = not_text | not_plain(line_number: Int) | no_labels | too_large
-
-BadList is Shown {
-  fn text(self) -> LogLine {
-    match self {
-      :not_text => "it isn't UTF-8 text"
-      :not_plain(number) => "line {number} isn't a plain label. Put one plain label on each line"
-      :no_labels => "it lists no label"
-      :too_large => "it's too large to search for"
-    }
-  }
-}
-
-const line_ends = ascii_set("\r\n")
-
-// Reads a list with a label on each line. A list that was misread would hold nothing back, so one
-// that's empty, is in another form, or looks like UTF-16, is refused.
-pub fn Labels.parse(list: [u8]) -> Labels {
-  text = (list.utf8() else fail BadList.not_text).replace("\u{feff}", "").replace("\r\n", "\n")
-  lines = text.split_in(line_ends).map(line => Text(unicode.trim(line)))
-  if lines.find_where(line => not is_plain(line)) is some(at) { fail BadList.not_plain(at + 1) }
-  if text.has(0) { fail BadList.not_text }  // This comes second, since RTF may end with a zero.
-  listed = lines.filter(line => not as_seen(line).is_empty())
-  if listed.is_empty() { fail BadList.no_labels }
-  Labels.of(listed)
-}
-
-// Whether the line shows no sign of several labels, a spreadsheet or RTF. A comma between digits is
-// part of a name, as in 2,4-DNP.
-fn is_plain(line: Str) -> Bool {
-  for at, byte in line.bytes {
-    is_between_digits = line.get(at - 1) is some('0'..='9') and line.get(at + 1) is some('0'..='9')
-    if byte is '\t' | ';' or (byte == ',' and not is_between_digits) { return false }
-  }
-
-  not line.starts_with("\"") and not line.starts_with("\{\\rtf")
-}
+// Reads a list of labels, and gets ready to search for them.
+pub fn Labels.parse(list: [u8]) -> Labels { Labels.of(label_list.parse(list)) }
 
 fn Labels.of(listed: [Text]) -> Labels {
   var stored = List<Spelling>(), unescaped = List<Spelling>()
@@ -111,80 +77,4 @@ fn Labels.find_escaped(self, contents: [u8], from: Int, before: Int) -> Match? {
   }
 
   none
-}
-
-// Exif, XMP and PNG's text between them use all of these encodings.
-fn spellings_of(forms: [Text]) -> List<List<u8>> {
-  var spellings = List<List<u8>>()
-  for form in Set.of(forms + forms.flat_map(text => as_in_xmp(text))) {
-    var units = List<u16>()
-    units.extend_utf16(form)
-    spellings.push_unique(copy form.bytes)
-    spellings.push_unique(units.flat_map(unit => copy unit.le_bytes()[..]))
-    spellings.push_unique(units.flat_map(unit => copy unit.be_bytes()[..]))
-    if in_single_bytes(form) is some(bytes) { spellings.push_unique(bytes) }
-  }
-
-  spellings
-}
-
-// What Windows-1252 has from 0x80 to 0x9f, where Latin-1 has control characters. They agree on
-// every other byte.
-const windows_chars = "€\u{81}‚ƒ„…†‡ˆ‰Š‹Œ\u{8d}Ž\u{8f}\u{90}‘’“”•–—˜™š›œ\u{9d}žŸ".char_list()
-
-// Returns the text in Latin-1 or Windows-1252, or none if they lack one of its characters.
-fn in_single_bytes(text: Str) -> List<u8>? {
-  var bytes = List<u8>()
-  for c in text.chars {
-    bytes.push(u8.of(Int(c)) else u8(0x80 + (try windows_chars.find(c))))
-  }
-
-  bytes
-}
-
-// Returns the texts that a file may have for this label.
-fn forms_of(label: Str) -> List<Text> {
-  typed = [Text(label), as_seen(label)].filter(text => not text.is_empty())
-  cased = Set.of(typed.flat_map(text => cases_of(text))).keys()
-  Set.of(cased.flat_map(text => [text, unicode.nfc(text), unicode.nfd(text)])).keys()
-}
-
-// A label that was pasted into the list may have invisible marks or no-break spaces.
-fn as_seen(label: Str) -> Text {
-  var visible = ""
-  for c in label.chars {
-    if not unicode.is_default_ignorable(c) { visible.push_char(c) }
-  }
-
-  unicode.words(visible).join(" ")
-}
-
-// The search only ignores the case of ASCII letters, so other letters need a form for each case.
-fn cases_of(label: Str) -> List<Text> {
-  lower = unicode.nfc(unicode.lower(label))
-  [
-    label,
-    lower,
-    unicode.upper(label),
-    capitalized(lower, every_word: false),
-    capitalized(lower, every_word: true),
-  ]
-}
-
-fn capitalized(lower: Str, every_word: Bool) -> Text {
-  var text = "", wants_capital = true
-  for c in lower.chars {
-    text.push_char(if wants_capital { unicode.title_char(c) } else { c })
-    wants_capital = not unicode.is_letter(c) and (wants_capital or every_word)
-  }
-
-  text
-}
-
-// XMP is XML, and the programs that write it differ in which quotes they escape. `find_escaped`
-// only reads UTF-8, so the other encodings rely on these.
-fn as_in_xmp(text: Str) -> List<Text> {
-  escaped = text.replace("&", "&amp;").replace("<", "&lt;").replace(">", "&gt;")
-  quoted = escaped.replace("\"", "&quot;")
-  [escaped, quoted, quoted.replace("'", "&#39;"), quoted.replace("'", "&apos;")]
 }

@@ -1,3 +1,5 @@
+import unicode
+
 fn found(list: Str, contents: [u8]) -> Text? { Labels.parse(list).find(contents)?.label }
 
 test "the first label in the file is reported, with its offset" {
@@ -195,24 +197,6 @@ test "a label that needs its invisible characters is still found with them" {
 test "a list's byte-order mark, line endings and stray spaces aren't part of its labels" {
   list = "\u{feff}one\r\n\r\n  two words\u{a0}\rthree"
   for label in ["one", "two words", "three"] { expect found(list, label) == label }
-}
-
-test "a list that would hold nothing back is refused" {
-  expect Labels.parse(" \n\n") fails BadList.no_labels
-  expect Labels.parse("\u{200b} \u{200e}\n") fails BadList.no_labels
-  expect Labels.parse("l\0o\0t\0") fails BadList.not_text
-  expect Labels.parse([0xff, 0xfe, 'l', 0]) fails BadList.not_text
-}
-
-test "a comma is part of a label only between two digits" {
-  for line in [",", ",4", "2,", "2, 4", "2,,4", "a,4", "2,a", "2,4-DNP,5"] {
-    expect Labels.parse(line) fails BadList.not_plain(1)
-  }
-}
-
-test "a refused line's number counts blank lines, however the lines end" {
-  list = "\u{feff}one\n\n \t\n2;4\na,b".replace("\n", each("\n", "\r\n", "\r"))
-  expect Labels.parse(list) fails BadList.not_plain(4)
 }
 
 // How a person or a program may lay out a row of two labels.
