@@ -1,4 +1,5 @@
-// Reads XML's escapes, such as &#233; and &amp;, wherever they are in a file's bytes.
+// Reads XML's escapes, such as &#233; and &amp;, wherever they are in a file's bytes, and writes
+// the named ones.
 
 const entities: List<(Text, Char)> = [
   ("amp", '&'),
@@ -10,6 +11,20 @@ const entities: List<(Text, Char)> = [
 
 // All that an escape may have between its & and its semicolon.
 const name_chars = ascii_set_where(c => c is '#' | '0'..='9' | 'a'..='z' | 'A'..='Z')
+
+// Writes each of `chars` in the text as its named escape.
+pub fn escape(text: Str, chars: [Char]) -> Text {
+  var escaped = ""
+  for c in text.chars {
+    if chars.has(c) { escaped.add("&{name_of(c)};") } else { escaped.push_char(c) }
+  }
+
+  escaped
+}
+
+fn name_of(c: Char) -> Str {
+  (entities.first_where(entity => entity.1 == c) else panic("XML has no name for it")).0
+}
 
 // Part of a file, with each escape replaced by its character in UTF-8. `offsets` says where in the
 // file each of the bytes came from, and then where the part ends.

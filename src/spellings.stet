@@ -1,5 +1,6 @@
 // The ways in which a file may spell a label: first the texts that it may be, and then their bytes.
 import unicode
+import ./escapes
 
 // Returns the texts that a file may have for this label.
 pub fn forms_of(label: Str) -> List<Text> {
@@ -73,7 +74,7 @@ fn in_single_bytes(text: Str) -> List<u8>? {
 // XMP is XML, and the programs that write it differ in which quotes they escape. The search only
 // unescapes UTF-8, so the other encodings rely on these.
 fn as_in_xmp(text: Str) -> List<Text> {
-  escaped = text.replace("&", "&amp;").replace("<", "&lt;").replace(">", "&gt;")
-  quoted = escaped.replace("\"", "&quot;")
-  [escaped, quoted, quoted.replace("'", "&#39;"), quoted.replace("'", "&apos;")]
+  escaped = escapes.escape(text, ['&', '<', '>'])
+  quoted = escapes.escape(escaped, ['"'])
+  [escaped, quoted, quoted.replace("'", "&#39;"), escapes.escape(quoted, ['\''])]
 }
