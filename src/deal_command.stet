@@ -129,7 +129,7 @@ fn report_left_out(survey: Survey) {
 
 fn explain(reason: HoldReason) -> LogLine {
   match reason {
-    :label(finding) => "it has {finding.label} at byte {finding.offset}"
+    :label(finding) => "it has {finding.label} at byte {finding.start}"
     :like_key => "it's a key, or has a key's columns"
     :unstrippable => "it isn't a picture that can be stripped"
     :label_once_stripped(label) => "it has {label} once stripped"

@@ -52,7 +52,7 @@ fn check_name(path: Path, name: Str, labels: Labels) {
 fn check_contents(path: Path, contents: [u8], labels: Labels, samples: [Sample]) {
   if key.is_like_key(contents) { fail unusable(path, "it's a key, or has a key's columns") }
   if labels.find(contents) is some(finding) {
-    fail unusable(path, "it has {finding.label} at byte {finding.offset}")
+    fail unusable(path, "it has {finding.label} at byte {finding.start}")
   }
 
   // A sample can have another name outside the tree.

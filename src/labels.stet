@@ -12,10 +12,8 @@ type Search { spellings: List<Spelling>, longest: Int, searcher: multi_search.Se
 // One search is of a file's bytes as they're stored, and the other of what its escapes stand for.
 pub type Labels { stored: Search, unescaped: Search }
 
-data Match { label: Text, start: Int, end: Int }
-
-// A label, and the offset in a file at which it starts.
-pub data Finding { label: Text, offset: Int }
+// A label, and where in a file's bytes it starts and ends.
+pub data Finding { label: Text, start: Int, end: Int }
 
 // Reads a list of labels, and gets ready to search for them.
 pub fn Labels.parse(list: [u8]) -> Labels { Labels.of(label_list.parse(list)) }
@@ -38,31 +36,36 @@ fn Search.of(take spellings: List<Spelling>) -> Search {
   Search { spellings, longest, searcher }
 }
 
-fn Search.find(self, contents: [u8], from: Int) -> Match? {
+fn Search.find(self, contents: [u8], from: Int) -> Finding? {
   found = try @searcher.find(contents, from)
-  Match { label: @spellings[found.index].label, start: found.start, end: found.end }
+  Finding { label: @spellings[found.index].label, start: found.start, end: found.end }
 }
 
 // Returns the first label in the bytes, if there is one.
-pub fn Labels.find(self, contents: [u8]) -> Finding? {
-  found = try @find_from(contents, 0)
-  Finding { label: found.label, offset: found.start }
+pub fn Labels.find(self, contents: [u8]) -> Finding? { @find_from(contents, 0) }
+
+// Returns the first label, for bytes in which none ends by `checked`.
+//
+// Such a label may still start before `checked`, by nearly the length of its spelling. Each needle
+// of the unescaped search is also a stored spelling, so the stored search's longest covers both.
+// `back_up` goes at least that far, whether the bytes are counted as they're stored or unescaped.
+pub fn Labels.find_after(self, contents: [u8], checked: Int) -> Finding? {
+  @find_from(contents, escapes.back_up(contents, checked, @stored.longest))
 }
 
-// Returns where the first label starts and ends, for bytes in which none ends by `checked`.
-pub fn Labels.find_after(self, contents: [u8], checked: Int) -> (Int, Int)? {
-  found = try @find_from(contents, escapes.back_up(contents, checked, @stored.longest))
-  (found.start, found.end)
-}
-
-fn Labels.find_from(self, contents: [u8], from: Int) -> Match? {
+fn Labels.find_from(self, contents: [u8], from: Int) -> Finding? {
   stored = @stored.find(contents, from)
   @find_escaped(contents, from, before: stored?.start else contents.size) else stored
 }
 
 // Returns the first label with an escape in it that starts in from..before. A file may be huge and
 // seldom has an escape, so this unescapes just a small part around each.
-fn Labels.find_escaped(self, contents: [u8], from: Int, before: Int) -> Match? {
+//
+// The parts can't miss a label. One has only plain bytes before its first escape, and fewer than
+// `longest` of them. So that escape comes before `before + longest`, and no label starts further
+// back than `longest` from the next escape. A part has `longest` bytes beyond its first `step`, so
+// it holds all of a label that starts in those, and the search goes on from just where they end.
+fn Labels.find_escaped(self, contents: [u8], from: Int, before: Int) -> Finding? {
   longest = @unescaped.longest
   step = longest + 256  // A part is for the labels that start in this many of its bytes.
   var at = from
@@ -70,7 +73,7 @@ fn Labels.find_escaped(self, contents: [u8], from: Int, before: Int) -> Match? {
     part = escapes.unescape(contents, max(escape - longest, at), step + longest)
     if @unescaped.find(part.bytes, 0) is some(found) and found.start < step {
       (start, end) = (part.offsets[found.start], part.offsets[found.end])
-      return if start < before { Match { ..found, start, end } } else { none }
+      return if start < before { Finding { ..found, start, end } } else { none }
     }
 
     at = try part.offsets.get(step)

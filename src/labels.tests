@@ -4,7 +4,7 @@ fn found(list: Str, contents: [u8]) -> Text? { Labels.parse(list).find(contents)
 
 test "the first label in the file is reported, with its offset" {
   labels = Labels.parse("placebo\nFormula-B\n")
-  expect labels.find("xx FORMULA-b placebo") == Finding { label: "Formula-B", offset: 3 }
+  expect labels.find("xx FORMULA-b placebo") == Finding { label: "Formula-B", start: 3, end: 12 }
   expect labels.find("Formula-A placeb") is none
   expect labels.find("") is none
 }
@@ -162,16 +162,18 @@ test "however XML writes each character, a label is found where it starts" (
     (Text("💊&#7"), Text("💊&#7")),
   )
   before = text_in_xml("x€<&".repeat(lead).first_bytes(lead), escapes)
-  contents = "{before}{text_in_xml(stored, escapes)} sugar &#115;ugar"
+  written = text_in_xml(stored, escapes)
+  contents = "{before}{written} sugar &#115;ugar"
   expect Labels.parse("sugar\n{listed}").find(contents)
-    == Finding { label: listed, offset: before.size }
+    == Finding { label: listed, start: before.size, end: before.size + written.size }
 }
 
 test "a label that's still being written is found once its last byte is" (escapes: Escapes) {
   labels = Labels.parse("placébo")
   contents = "<x>{text_in_xml("placébo", escapes)}"
   for checked in 0..contents.size by 1 + contents.size / 20 {
-    expect labels.find_after(contents, contents.size - 1 - checked) == (3, contents.size)
+    expect labels.find_after(contents, contents.size - 1 - checked)
+      == Finding { label: "placébo", start: 3, end: contents.size }
   }
 }
 
@@ -240,7 +242,7 @@ test "matches a plain search" (first: Word, others: List<Word>, letters: List<Le
   listed = others.map(word => spelled(word)) + [spelled(first)]
   contents = spelled(letters)
   offsets = listed.filter_map(label => contents.lower_ascii().find_bytes(label.lower_ascii()))
-  expect Labels.parse(listed.join("\n")).find(contents)?.offset == offsets.min()
+  expect Labels.parse(listed.join("\n")).find(contents)?.start == offsets.min()
 }
 
 // Pieces of text that make labels, escapes and near misses, with what each means in XML.
@@ -268,7 +270,7 @@ test "matches a plain search of what the XML means" (word: Word, pieces: List<Pi
     meant += piece.meaning.size
   }
 
-  expect Labels.parse(label).find(stored)?.offset == offset
+  expect Labels.parse(label).find(stored)?.start == offset
 }
 
 test "a label is found whatever is around it" (label: Text, before: List<u8>, after: List<u8>) {

@@ -76,11 +76,11 @@ fn redraw_labels(edit bytes: List<u8>, filler_start: Size, labels: Labels) -> Bo
   claim bytes.size == (old bytes).size and bytes[..filler_start] == (old bytes)[..filler_start]
 
   var checked: Int = filler_start, furthest = 0, tries = 0
-  while labels.find_after(bytes, checked) is some((start, end)) {
-    tries = if end > furthest { 0 } else { tries + 1 }
+  while labels.find_after(bytes, checked) is some(found) {
+    tries = if found.end > furthest { 0 } else { tries + 1 }
     if tries == max_tries { return false }
-    (checked, furthest) = (max(start, filler_start), max(end, furthest))
-    for at in checked..end { bytes[at] = u8(Random.below(256)) }
+    (checked, furthest) = (max(found.start, filler_start), max(found.end, furthest))
+    for at in checked..found.end { bytes[at] = u8(Random.below(256)) }
   }
 
   true

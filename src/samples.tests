@@ -14,7 +14,10 @@ test "a file is held back for a label in its bytes, and not for one in its name"
   expect survey_tree() == Survey {
     samples: [Sample { path: "placebo/1.jpg", size: 5, digest: sha256.sha256("clean") }],
     held_back: [
-      HeldBack { path: "active/2.jpg", reason: :label(Finding { label: "placebo", offset: 3 }) },
+      HeldBack {
+        path: "active/2.jpg",
+        reason: :label(Finding { label: "placebo", start: 3, end: 10 }),
+      },
     ],
   }
 }
