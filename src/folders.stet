@@ -125,12 +125,11 @@ fn Source.copy_of(self, number: Int) -> List<u8> {
   sample = @samples[number]
   var contents = @tree.read(sample.path)
   if sha256.sha256(contents) != sample.digest { fail @tree.error(sample.path, :changed) }
-  if @notes is :strip {
-    picture = stripping.strip(contents, samples.extension_of(sample.path))
-      else fail @tree.error(sample.path, :changed)
-    contents = picture.bytes
+  stripped = samples.stripped(sample.path, contents, @notes) catch _ {
+    fail @tree.error(sample.path, :changed)
   }
 
+  if take stripped is some(picture) { contents = picture }
   if contents.size != sample.size { fail @tree.error(sample.path, :changed) }
   if @padding is some(wanted) {
     contents = wanted.pad(contents, @labels)

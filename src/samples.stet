@@ -47,7 +47,9 @@ pub fn survey(tree: io.Folder, entries: [io.Entry], labels: Labels, notes: Notes
     if is_hidden(path) {
       found.skipped.push(Skipped { path, reason: :hidden })
     } else if entry.stat.kind is :file {
-      found.add_file(path, tree.read(path), labels, notes)
+      contents = tree.read(path)
+      is_sample = found.add_file(path, contents, labels, notes)
+      if is_sample and notes is :warn and has_notes(path, contents) { found.with_notes += 1 }
     } else if entry.stat.kind is not :folder {
       found.skipped.push(Skipped { path, reason: :special })
     }
@@ -56,32 +58,46 @@ pub fn survey(tree: io.Folder, entries: [io.Entry], labels: Labels, notes: Notes
   found
 }
 
-fn Survey.add_file(edit self, path: Str, contents: [u8], labels: Labels, notes: Notes) {
+// Returns whether the file became a sample.
+fn Survey.add_file(edit self, path: Str, contents: [u8], labels: Labels, notes: Notes) -> Bool {
   // Whatever the options, a file that would unblind a reviewer is held back, and isn't a sample.
   claim if labels.find(contents) is not none or key.is_like_key(contents) {
     @samples == old @samples and @held_back.size == (old @held_back).size + 1
   }
 
-  if labels.find(contents) is some(finding) { return @hold_back(path, :label(finding)) }
-  if key.is_like_key(contents) { return @hold_back(path, :like_key) }
-  var size = contents.size
-  if notes is :strip {
-    picture =
-      stripping.strip(contents, extension_of(path)) else return @hold_back(path, :unstrippable)
-    if labels.find(picture.bytes) is some(finding) {
-      return @hold_back(path, :label_once_stripped(finding.label))
-    }
-
-    size = picture.bytes.size
-  } else if notes is :warn and stripping.strip(contents, extension_of(path))?.had_notes == true {
-    @with_notes += 1
+  sample = as_sample(path, contents, labels, notes) catch HoldReason(reason) {
+    @held_back.push(HeldBack { path, reason })
+    return false
   }
 
-  @samples.push(Sample { path, size, digest: sha256.sha256(contents) })
+  @samples.push(sample)
+  true
 }
 
-fn Survey.hold_back(edit self, path: Str, take reason: HoldReason) {
-  @held_back.push(HeldBack { path, reason })
+// Fails with the first reason to hold the file back, if it has one.
+fn as_sample(path: Str, contents: [u8], labels: Labels, notes: Notes) -> Sample {
+  if labels.find(contents) is some(finding) { fail HoldReason.label(finding) }
+  if key.is_like_key(contents) { fail HoldReason.like_key }
+  var size = contents.size
+  if stripped(path, contents, notes) is some(picture) {
+    if labels.find(picture) is some(finding) { fail HoldReason.label_once_stripped(finding.label) }
+    size = picture.size
+  }
+
+  Sample { path, size, digest: sha256.sha256(contents) }
+}
+
+// Returns what the deal strips this file to, or none if it deals files as they are. It fails if the
+// file has to be stripped and can't be.
+pub fn stripped(path: Str, contents: [u8], notes: Notes) -> List<u8>? {
+  if notes is not :strip { return none }
+  picture = stripping.strip(contents, extension_of(path)) else fail HoldReason.unstrippable
+  picture.bytes
+}
+
+// Whether --strip would take a note out of this file.
+fn has_notes(path: Str, contents: [u8]) -> Bool {
+  stripping.strip(contents, extension_of(path))?.had_notes == true
 }
 
 fn file_name(path: Str) -> Str { path.cut_last('/').1 else path }
