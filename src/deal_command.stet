@@ -10,7 +10,7 @@ import ./label_list { BadList }
 import ./labels { Labels }
 import ./padding { Padding }
 import ./places
-import ./samples { HoldReason, Notes, Survey }
+import ./samples { Notes, Survey }
 import ./saving
 import ./sets { TooFewToRepeat }
 
@@ -121,19 +121,10 @@ fn read_labels(path: Path) -> Labels {
 
 fn report_left_out(survey: Survey) {
   for file in survey.held_back {
-    Console.line("held back {file.path}: {explain(file.reason)}")
+    Console.line("held back {file.path}: {file.reason.message()}")
   }
 
   for file in survey.skipped { Console.line("skipped {file.path}: {file.reason.message}") }
-}
-
-fn explain(reason: HoldReason) -> LogLine {
-  match reason {
-    :label(finding) => "it has {finding.label} at byte {finding.start}"
-    :like_key => "it's a key, or has a key's columns"
-    :unstrippable => "it isn't a picture that can be stripped"
-    :label_once_stripped(label) => "it has {label} once stripped"
-  }
 }
 
 fn warn_of_notes(count: Size) {

@@ -7,7 +7,7 @@ import unicode
 import ./folders
 import ./key
 import ./labels { Labels }
-import ./samples { Sample }
+import ./samples { HoldReason, Sample, file_name }
 
 pub type Instructions { pub readonly name: Text, pub readonly contents: List<u8> }
 
@@ -31,7 +31,7 @@ pub fn read(path: Path, tree: Path, labels: Labels, samples: [Sample]) -> Instru
   file = io.open(path)
   if file.stat().kind is not :file { fail unusable(path, "it isn't a regular file") }
   if io.is_within(path, tree) { fail unusable(path, "it's inside the labeled tree") }
-  name = path.display().cut_last('/').1 else path.display()
+  name = Text(file_name(path.display()))
   check_name(path, name, labels)
   contents = file.read_all()
   check_contents(path, contents, labels, samples)
@@ -50,9 +50,10 @@ fn check_name(path: Path, name: Str, labels: Labels) {
 }
 
 fn check_contents(path: Path, contents: [u8], labels: Labels, samples: [Sample]) {
-  if key.is_like_key(contents) { fail unusable(path, "it's a key, or has a key's columns") }
+  // Unlike in the tree, a key that has a label is reported as a key.
+  if key.is_like_key(contents) { fail unusable(path, HoldReason.like_key.message()) }
   if labels.find(contents) is some(finding) {
-    fail unusable(path, "it has {finding.label} at byte {finding.start}")
+    fail unusable(path, HoldReason.label(finding).message())
   }
 
   // A sample can have another name outside the tree.

@@ -13,6 +13,15 @@ pub data Skipped { path: Text, reason: SkipReason }
 
 pub type HoldReason = label(Finding) | like_key | unstrippable | label_once_stripped(Text)
 
+pub fn HoldReason.message(self) -> LogLine {
+  match self {
+    :label(finding) => "it has {finding.label} at byte {finding.start}"
+    :like_key => "it's a key, or has a key's columns"
+    :unstrippable => "it isn't a picture that can be stripped"
+    :label_once_stripped(label) => "it has {label} once stripped"
+  }
+}
+
 // What a deal does about the notes in its pictures.
 pub type Notes = keep | warn | strip
 
@@ -100,7 +109,7 @@ fn has_notes(path: Str, contents: [u8]) -> Bool {
   stripping.strip(contents, extension_of(path))?.had_notes == true
 }
 
-fn file_name(path: Str) -> Str { path.cut_last('/').1 else path }
+pub fn file_name(path: Str) -> Str { path.cut_last('/').1 else path }
 
 fn is_hidden(path: Str) -> Bool { file_name(path).starts_with(".") }
 
