@@ -2,6 +2,7 @@
 // its checksum.
 import ./labels { Labels }
 import ./pictures/jpeg
+import ./pictures/picture { kind_of }
 import ./samples { Sample }
 
 const min_random = 16     // This many bytes keep even the largest sample's copies different.
@@ -15,8 +16,9 @@ const max_tries = 10_000
 // takes up to 256 of these bytes for the rest of the table.
 const end_markers: List<u8> = [u8(0xff), 0xd9].repeat(129)
 
-// Whether programs that read this kind of file ignore what comes after its end.
-pub fn suits(extension: Str) -> Bool { extension is ".jpg" | ".png" | ".tif" }
+// Whether programs that read this kind of file ignore what comes after its end. They do for each
+// kind of picture.
+pub fn suits(extension: Str) -> Bool { kind_of(extension) is not none }
 
 // Every copy has `size` bytes: its picture, then random bytes, and then up to `max_zeros` zeros.
 //

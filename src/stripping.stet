@@ -1,7 +1,7 @@
 // Takes the notes out of a picture, such as its date and its camera, and leaves what's needed to
 // show it.
 import ./pictures/jpeg
-import ./pictures/picture { Stripped, Unstrippable }
+import ./pictures/picture { Stripped, Unstrippable, kind_of }
 import ./pictures/png
 import ./pictures/tiff
 
@@ -10,12 +10,12 @@ pub fn strip(file: [u8], extension: Str) -> Stripped? {
   claim never panics
   claim terminates
 
+  kind = try kind_of(extension)
   {
-    match extension {
-      ".jpg" => jpeg.strip(file)
-      ".png" => png.strip(file)
-      ".tif" => tiff.strip(file)
-      else => none
+    match kind {
+      :jpeg => jpeg.strip(file)
+      :png => png.strip(file)
+      :tiff => tiff.strip(file)
     }
   } catch Unstrippable(_) {
     none
