@@ -60,23 +60,23 @@ pub fn run(tree_path: Path, options: Options) {
   // The folders get instructions just if they're asked for, and only ones that passed the checks.
   claim before saving.save_deal(_, _, _, _, used) {
     (used.instructions is none) == (options.instructions is none)
-      and if used.instructions is some(shared) {
-        shared.gives_nothing_away(used.labels, used.samples)
+      and if used.instructions is some(instructions) {
+        instructions.gives_nothing_away(used.labels, used.samples)
       }
   }
 
   (out, key_path) = (options.out.path(), options.key.path())
   places.check_destinations(tree_path, out, key_path)
-  listed = read_labels(options.labels.path())
+  labels = read_labels(options.labels.path())
   tree = io.Folder.open_to_read(tree_path)
 
   // The tree is listed just once, so a reviewer's folder that appears after the check isn't dealt.
   entries = samples.list(tree)
   places.check_tree(tree_path, tree, samples.folders_in(entries))
   notes: Notes = if options.strip { :strip } else if options.exact { :keep } else { :warn }
-  survey = samples.survey(tree, entries, listed, notes)
-  given = options.instructions.map(
-    file => instructions.read(file.path(), tree_path, listed, survey.samples)
+  survey = samples.survey(tree, entries, labels, notes)
+  checked_instructions = options.instructions.map(
+    file => instructions.read(file.path(), tree_path, labels, survey.samples)
   )
   report_left_out(survey)
   if survey.samples.is_empty() { fail error.other("there's no sample to deal") }
@@ -87,17 +87,17 @@ pub fn run(tree_path: Path, options: Options) {
     fail error.other("--repeats is too high, since a reviewer gets only {e.samples} of the samples")
   }
 
-  extension = choose_extension(paths, listed)
-  chosen = choose_padding(survey, extension, options)
+  extension = choose_extension(paths, labels)
+  padding = choose_padding(survey, extension, options)
   warn_of_notes(survey.with_notes)
   source = Source {
     tree,
     samples: survey.samples,
-    labels: listed,
+    labels,
     extension,
     notes,
-    padding: chosen,
-    instructions: given,
+    padding,
+    instructions: checked_instructions,
   }
 
   saving.save_deal(out, key_path, names, planned, source)
@@ -110,8 +110,8 @@ pub fn run(tree_path: Path, options: Options) {
     Console.print("{name}: {planned[reviewer].size.with_noun("copy", "copies")}")
   }
 
-  if source.instructions is some(shared) {
-    Console.line("each folder also has {system.unquoted_line(shared.name)}")
+  if source.instructions is some(instructions) {
+    Console.line("each folder also has {system.unquoted_line(instructions.name)}")
   }
 }
 
@@ -133,8 +133,8 @@ fn warn_of_notes(count: Size) {
   Log.line("blind: {subject} notes, such as dates, that can give clues. --strip removes them")
 }
 
-fn choose_extension(paths: [Text], listed: Labels) -> Text {
-  samples.shared_extension(paths, listed) else {
+fn choose_extension(paths: [Text], labels: Labels) -> Text {
+  samples.shared_extension(paths, labels) else {
     Log.line("blind: the samples' extensions would give them away, so the copies have none")
     return ""
   }

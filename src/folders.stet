@@ -57,8 +57,8 @@ pub fn write_folder(folder: io.Folder, set: ReviewSet, source: Source) {
     every shown in set { write_copy(name: shown.code + source.extension) returned _ }
   }
 
-  claim if succeeds and source.instructions is some(given) {
-    write_instructions(folder, given) returned _
+  claim if succeeds and source.instructions is some(instructions) {
+    write_instructions(folder, instructions) returned _
   }
 
   names = set.map(shown => "{shown.code}{source.extension}")
@@ -75,9 +75,9 @@ pub fn write_folder(folder: io.Folder, set: ReviewSet, source: Source) {
 
   write_sheet(folder, set)
   even_out(folder, sheet_name, sheet_mode)
-  if source.instructions is some(given) {
-    write_instructions(folder, given)
-    even_out(folder, given.name, instructions_mode)
+  if source.instructions is some(instructions) {
+    write_instructions(folder, instructions)
+    even_out(folder, instructions.name, instructions_mode)
   }
 
   folder.sync_tree()
@@ -158,19 +158,19 @@ fn write_sheet(folder: io.Folder, set: ReviewSet) {
 }
 
 // This fails if the name is taken, even on a disk that treats two spellings as one name.
-fn write_instructions(folder: io.Folder, given: Instructions) {
+fn write_instructions(folder: io.Folder, instructions: Instructions) {
   // All their bytes, and no others, go into a new file that has their name.
   claim never uses Fs.write except [io.File.add]
   claim if succeeds { io.File.add returned _ }
   claim before io.File.add(written, added) {
-    added == given.contents
+    added == instructions.contents
       and io.File.add never called
       and any io.Folder.create_new(_, name, _, _, _) returned created {
-        name == given.name and identical(created, written)
+        name == instructions.name and identical(created, written)
       }
   }
 
-  file = folder.create_new(given.name, replacing: none, mode: 0o600)
-  file.add(given.contents)
+  file = folder.create_new(instructions.name, replacing: none, mode: 0o600)
+  file.add(instructions.contents)
   file.close()
 }
