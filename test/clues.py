@@ -1,18 +1,20 @@
 #!/usr/bin/env python3
 # Deals a tree that's full of clues, and checks that the real file system shows none of them.
-import csv
 import os
 import subprocess
 
-EVEN_TIME = 946_684_800 * 10**9
+from studies import Study, assert_evened_out
+
+REVIEWERS = ["ann", "bob", "cy"]
+
+names = [f"{number:02}.jpg" for number in range(40)]
+photos = {f"{formula}/{name}": os.urandom(5000) for formula in ["active", "placebo"] for name in names}
+study = Study("tablets", photos, labels=["formula-active", "formula-placebo"])
 
 originals = {}
 for formula, mode, year in [("active", 0o600, 35), ("placebo", 0o775, 45)]:
-    os.makedirs(f"tablets/{formula}")
-    for number in range(40):
-        path = f"tablets/{formula}/{number:02}.jpg"
-        with open(path, "wb") as file:
-            file.write(os.urandom(5000))
+    for number, name in enumerate(names):
+        path = f"tablets/{formula}/{name}"
         os.chmod(path, mode)
         os.utime(path, (year * 365 * 86400 + number,) * 2)
         try:
@@ -25,30 +27,22 @@ os.link("tablets/active/00.jpg", "another-name")
 originals["tablets/active/00.jpg"] = os.stat("another-name")
 os.symlink("00.jpg", "tablets/active/link.jpg")
 os.mkfifo("tablets/pipe.jpg")
-with open("labels.txt", "w") as file:
-    file.write("formula-active\nformula-placebo\n")
 
-arguments = "deal tablets --out out --key key.csv --labels labels.txt --reviewers ann,bob,cy"
-arguments += " --reviews 2 --repeats 5"
-report = subprocess.check_output([os.environ["PROGRAM"], *arguments.split()], umask=0o027)
-assert b"80 samples dealt, 0 held back, 2 skipped" in report, report
-assert os.stat("key.csv").st_mode == 0o100600
-assert os.stat("out").st_mode == 0o40700
+report = study.deal(reviewers=REVIEWERS, reviews=2, repeats=5, umask=0o027)
+assert "80 samples dealt, 0 held back, 2 skipped" in report, report
+assert os.stat(study.key_path).st_mode == 0o100600
+assert os.stat(study.out).st_mode == 0o40700
 
 for path, before in originals.items():
     assert os.stat(path).st_ctime_ns == before.st_ctime_ns, f"{path} was changed"
 
-with open("key.csv") as file:
-    key = list(csv.DictReader(file))
-
-for reviewer in ["ann", "bob", "cy"]:
-    rows = [row for row in key if row["reviewer"] == reviewer]
-    folder = f"out/{reviewer}"
-    copies = [f"{folder}/{row['code']}.jpg" for row in rows]
+for reviewer in REVIEWERS:
+    rows = [row for row in study.key() if row["reviewer"] == reviewer]
+    folder = f"{study.out}/{reviewer}"
+    copies = [study.copy_path(row, ".jpg") for row in rows]
     modes = {folder: 0o40755, f"{folder}/grades.csv": 0o100644} | dict.fromkeys(copies, 0o100444)
     for path, mode in modes.items():
-        stat = os.lstat(path)
-        assert (stat.st_mode, stat.st_mtime_ns, stat.st_atime_ns) == (mode, EVEN_TIME, EVEN_TIME), path
+        assert_evened_out(path, mode)
         assert not any(name.startswith("user.") for name in os.listxattr(path)), path
 
     assert len(os.listdir(folder)) == len(copies) + 1

@@ -1,10 +1,11 @@
 #!/usr/bin/env python3
 # Deals JPEGs that lack their ends, and checks with libjpeg that each copy shows what its sample does.
-import csv
 import os
 import struct
 import subprocess
 import sys
+
+from studies import Study
 
 source = os.path.join(os.path.dirname(__file__), "jpeg_tool.c")
 if subprocess.call('echo "#include <jpeglib.h>" | cc -E - > /dev/null', shell=True) != 0:
@@ -13,8 +14,6 @@ if subprocess.call('echo "#include <jpeglib.h>" | cc -E - > /dev/null', shell=Tr
     sys.exit()
 
 subprocess.check_call(["cc", source, "-o", "jpeg_tool", "-ljpeg"])
-with open("labels.txt", "w") as file:
-    file.write("formula-placebo\n")
 
 
 def make(kind, side, restart_interval=0):
@@ -33,26 +32,18 @@ def with_thumbnail(photo):
 
 
 # Deals the samples, checks each copy of one that opens, and returns how many of them do.
-def deal_and_compare(study, samples, reviewers):
-    os.mkdir(study)
-    paths = [f"{study}/{number}.jpg" for number in range(len(samples))]
-    for path, contents in zip(paths, samples):
-        with open(path, "wb") as file:
-            file.write(contents)
+def deal_and_compare(tree, samples, reviewers):
+    files = {f"{number}.jpg": contents for number, contents in enumerate(samples)}
+    study = Study(tree, files)
+    study.deal(reviewers=[f"r{number}" for number in range(reviewers)], reviews=reviewers, repeats=1)
+    key = study.key()
 
-    arguments = f"deal {study} --out {study}-out --key {study}.csv --labels labels.txt --repeats 1"
-    names = ",".join(f"r{number}" for number in range(reviewers))
-    arguments += f" --reviewers {names} --reviews {reviewers}"
-    subprocess.check_output([os.environ["PROGRAM"], *arguments.split()])
-    with open(f"{study}.csv") as file:
-        key = list(csv.DictReader(file))
-
-    wanted = dict(zip(paths, pixels_of(paths)))
-    shown = pixels_of(f"{study}-out/{row['reviewer']}/{row['code']}.jpg" for row in key)
-    pairs = [(wanted[f"{study}/{row['sample']}"], pixels) for row, pixels in zip(key, shown)]
+    wanted = dict(zip(files, pixels_of(f"{tree}/{name}" for name in files)))
+    shown = pixels_of(study.copy_path(row, ".jpg") for row in key)
+    pairs = [(wanted[row["sample"]], pixels) for row, pixels in zip(key, shown)]
     spoiled = sum(sample not in ("refused", copy) for sample, copy in pairs)
     assert len(pairs) == reviewers * (len(samples) + 1)
-    assert spoiled == 0, f"{study}: {spoiled} of {len(pairs)} copies are spoiled"
+    assert spoiled == 0, f"{tree}: {spoiled} of {len(pairs)} copies are spoiled"
     return sum(pixels != "refused" for pixels in wanted.values())
 
 

@@ -2,30 +2,19 @@
 # Deals with instructions on the real file system: a large file with an odd name, and the kinds of
 # file that a fake disk doesn't have.
 import os
-import subprocess
 
-EVEN_TIME = 946_684_800 * 10**9
+from studies import Study, assert_evened_out, read, write
+
 REVIEWERS = ["ann", "bob", "cy"]
 
-
-def write(path, contents):
-    with open(path, "wb") as file:
-        file.write(contents)
+# The hidden file gives the deal something to print before it copies.
+photos = {f"{number}.jpg": f"photo {number}".encode() for number in range(3)}
+study = Study("tablets", photos | {".DS_Store": b""})
 
 
 def deal(instructions):
-    arguments = "deal tablets --out out --key key.csv --labels labels.txt --reviews 1 --repeats 0"
-    command = [os.environ["PROGRAM"], *arguments.split(), "--reviewers", ",".join(REVIEWERS)]
-    return subprocess.run(
-        [*command, "--instructions", instructions], capture_output=True, umask=0o077, timeout=60
-    )
+    return study.try_deal("--instructions", instructions, reviewers=REVIEWERS, umask=0o077, timeout=60)
 
-
-os.mkdir("tablets")
-for number in range(3):
-    write(f"tablets/{number}.jpg", f"photo {number}".encode())
-write("tablets/.DS_Store", b"")  # This gives the deal something to print before it copies.
-write("labels.txt", b"formula-placebo\n")
 
 os.mkfifo("pipe.txt")
 os.link("tablets/0.jpg", "another-name.jpg")
@@ -45,11 +34,8 @@ assert run.returncode == 0 and run.stdout.endswith(b"each folder also has \\x{e9
 assert os.stat(name).st_ctime_ns == original.st_ctime_ns
 
 for reviewer in REVIEWERS:
-    folder = f"out/{reviewer}/".encode()
-    for path, mode in [(folder, 0o40755), (folder + name, 0o100444)]:
-        stat = os.lstat(path)
-        assert (stat.st_mode, stat.st_mtime_ns, stat.st_atime_ns) == (mode, EVEN_TIME, EVEN_TIME), path
-
+    folder = f"{study.out}/{reviewer}/".encode()
+    assert_evened_out(folder, 0o40755)
+    assert_evened_out(folder + name, 0o100444)
     assert os.lstat(folder + name).st_nlink == 1 and len(os.listdir(folder)) == 3
-    with open(folder + name, "rb") as file:
-        assert file.read() == contents
+    assert read(folder + name) == contents

@@ -5,30 +5,22 @@ import csv
 import os
 import subprocess
 
-PROGRAM = os.environ["PROGRAM"]
+from studies import PROGRAM, Study, read
+
 REVIEWERS = ["ann", "bob", "cy", "dee", "eve", "fay", "gus"]
-
-
-def write(path, contents):
-    os.makedirs(os.path.dirname(path), exist_ok=True)
-    with open(path, "wb") as file:
-        file.write(contents)
-
 
 clean = {f"f{n % 9}/batch{n % 11}/{n}.jpg": str(n).encode() for n in range(10_000)}
 clean["f0/big.jpg"] = os.urandom(30_000_000)
-for path, contents in clean.items():
-    write(f"tablets/{path}", contents)
+labeled = {
+    "f0/labeled.jpg": bytes(30_000_000) + "FORMULA-0999".encode("utf-16-le"),
+    "f0/escaped.jpg": b"&#70;&&amp;" * 2_000_000 + b"&#" + b"0" * 8_000_000 + b"70;ormula-0999",
+}
+study = Study("tablets", clean | labeled, labels=[f"Formula-{n:04}" for n in range(1000)])
 
-write("tablets/f0/labeled.jpg", bytes(30_000_000) + "FORMULA-0999".encode("utf-16-le"))
-write("tablets/f0/escaped.jpg", b"&#70;&&amp;" * 2_000_000 + b"&#" + b"0" * 8_000_000 + b"70;ormula-0999")
-write("./labels.txt", "".join(f"Formula-{n:04}\n" for n in range(1000)).encode())
-
-arguments = "deal tablets --out out --key key.csv --labels labels.txt --reviews 3 --repeats 50"
-arguments += " --exact"  # Padded to the size of the big file, the copies would take a terabyte.
-report = subprocess.check_output([PROGRAM, *arguments.split(), "--reviewers", ",".join(REVIEWERS)])
-assert b"10,001 samples dealt, 2 held back" in report, report
-assert b"escaped.jpg: it has Formula-0999 at byte 22000000" in report, report
+# Padded to the size of the big file, the copies would take a terabyte.
+report = study.deal("--exact", reviewers=REVIEWERS, reviews=3, repeats=50)
+assert "10,001 samples dealt, 2 held back" in report, report
+assert "escaped.jpg: it has Formula-0999 at byte 22000000" in report, report
 
 
 # Each reviewer's grade is the size and the start of the copy, so it shows which sample it was for.
@@ -37,14 +29,15 @@ def grade_of(contents):
 
 
 for reviewer in REVIEWERS:
-    with open(f"out/{reviewer}/grades.csv") as blank, open(f"{reviewer}.csv", "w") as sheet:
+    folder = f"{study.out}/{reviewer}"
+    with open(f"{folder}/grades.csv") as blank, open(f"{reviewer}.csv", "w") as sheet:
         sheet.write("code,grade\n")
         for row in csv.DictReader(blank):
-            with open(f"out/{reviewer}/{row['code']}.jpg", "rb") as copy:
-                sheet.write(f"{row['code']},{grade_of(copy.read())}\n")
+            grade = grade_of(read(f"{folder}/{row['code']}.jpg"))
+            sheet.write(f"{row['code']},{grade}\n")
 
 sheets = [f"{reviewer}.csv" for reviewer in REVIEWERS]
-results = subprocess.check_output([PROGRAM, "unblind", "key.csv", *sheets], text=True)
+results = subprocess.check_output([PROGRAM, "unblind", study.key_path, *sheets], text=True)
 rows = list(csv.DictReader(results.splitlines()))
 assert len(rows) == 3 * len(clean) + 50 * len(REVIEWERS)
 

@@ -1,10 +1,10 @@
 #!/usr/bin/env python3
 # Strips a study of large pictures and files that are built to waste time or memory.
-import csv
 import os
 import struct
-import subprocess
 import zlib
+
+from studies import Study, read
 
 SIZE = 12_000_000
 NOTE = b"Scope 2, 2027:01:04"
@@ -103,24 +103,12 @@ refused = {
     "endless.jpg": jpeg(scanned)[:-2],
 }
 
-os.mkdir("study")
-for name, contents in ({name: pair[1] for name, pair in pictures.items()} | refused).items():
-    with open(f"study/{name}", "wb") as file:
-        file.write(contents)
-
-with open("labels.txt", "w") as file:
-    file.write("formula-placebo\n")
-
-arguments = "deal study --out out --key key.csv --labels labels.txt --reviewers ann --reviews 1"
-command = [os.environ["PROGRAM"], *arguments.split(), "--repeats", "0", "--strip"]
-report = subprocess.check_output(command, text=True, timeout=120).splitlines()
+study = Study("study", {name: pair[1] for name, pair in pictures.items()} | refused)
+report = study.deal("--strip", timeout=120).splitlines()
 held = [f"held back {name}: it isn't a picture that can be stripped" for name in sorted(refused)]
 assert report[:-2] == held, report
 
-with open("key.csv") as file:
-    key = list(csv.DictReader(file))
-
+key = study.key()
 assert sorted(row["sample"] for row in key) == sorted(pictures)
 for row in key:
-    with open(f"out/ann/{row['code']}", "rb") as file:
-        assert file.read() == pictures[row["sample"]][0], row
+    assert read(study.copy_path(row, extension="")) == pictures[row["sample"]][0], row
