@@ -14,6 +14,9 @@ const name_chars = ascii_set_where(c => c is '#' | '0'..='9' | 'a'..='z' | 'A'..
 
 // Writes each of `chars` in the text as its named escape.
 pub fn escape(text: Str, chars: [Char]) -> Text {
+  // A list may have many thousands of labels, and few of them have anything to escape.
+  if not text.chars.any(c => chars.has(c)) { return text }
+
   var escaped = ""
   for c in text.chars {
     if chars.has(c) { escaped.add("&{name_of(c)};") } else { escaped.push_char(c) }
