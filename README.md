@@ -182,16 +182,33 @@ between two digits, or starts with `"` or `{\rtf`. Spaces and tabs around a line
   compressed notes or a compressed profile, or has an unusual mix of capitals outside ASCII.
 - It also reads XML's escapes in UTF-8, such as `plac&#233;bo`, `plac&#xE9;bo` and `R&amp;D`, in any mix.
   It doesn't see other escapes, such as `&eacute;`, or a letter that's escaped by number in UTF-16.
-- The text of a PDF or a Word file is usually compressed, so a label in such instructions isn't seen.
-  Their notes, and any pictures in them, stay as they are.
+- It misses some spellings that a reader would call the same: `50 µg` with a Greek μ, `Formula A` with a
+  no-break space in the file, `İlaç` as `ilaç`, and `τύπος` as `ΤΥΠΟΣ`. It also misses a label in a PNG's
+  "Raw profile type iptc" text, which is in hex, and in UTF-16 XML that escapes `&` but not `>`.
+- A label in the instructions is easily missed. The text of a PDF or a Word file is usually compressed, and
+  its notes and any pictures in it stay as they are. The search also misses a label that's broken over
+  two lines, or written as `plac&eacute;bo` in HTML or `plac\'e9bo` in RTF.
 
 ### Notes and stripping
 
+- Without `--strip`, the warning of notes doesn't count a picture that can't be stripped. So a JPEG with a
+  date and one stray byte is dealt with its date, and no warning.
 - The dimensions, resolution, orientation, compression settings and color profile stay, and can tell two
   cameras apart. A profile stays whole, with its own name and date.
 - A color space that only Exif gives is lost. Some cameras mark Adobe RGB in Exif with no profile, and a
-  viewer that heeds that mark shows the stripped copy in duller colors.
-- An orientation that only XMP gives is lost, so a viewer that heeds XMP may show the copy another way up.
+  viewer that heeds that mark shows the stripped copy in duller colors. A JPEG also loses a resolution
+  that only Exif gives, and a PNG loses a profile that's in "Raw profile type icc" text.
+- A stripped copy can lose its orientation, and be shown another way up. That happens if only XMP gives
+  it, or a PNG's `orNT` chunk or "Raw profile type exif" text. Damage in the rest of the Exif can lose it
+  too, if the damage comes first, and so can a byte other than zero after `Exif\0`.
+- A viewer may also turn the sample and the copy differently. An orientation that's stored as a LONG may
+  be ignored in the sample and heeded in the copy. If two blocks of Exif disagree, the copy follows the
+  first that has an orientation, and a viewer may follow the last.
+- If a TIFF starts with a thumbnail and has its page in a subdirectory, it loses an orientation or a
+  profile that only the thumbnail has.
+- A TIFF stack with just one directory, as ImageJ can write, is dealt as one picture and isn't held back.
+- In a JPEG-compressed TIFF, a strip that has a stray byte or no end marker keeps its comment, which may
+  be a date.
 - Damage inside the pixel data isn't noticed, and nor is text that's hidden there.
 
 ### Padding and repeats
@@ -210,6 +227,8 @@ between two digits, or starts with `"` or `{\rtf`. Spaces and tabs around a line
   so pack those with `zip -r -0` or with tar.
 - Padding doesn't stop a reviewer who compares contents. A repeat begins with the same bytes as its first
   showing, and has the same pixels.
+- In a very small set, the order gives the repeats away, since a repeat is never next to its first
+  showing. Two samples always come as A B A B with two repeats, and as A B A with one.
 
 ### Recognizing keys and reviewers' folders
 
@@ -219,6 +238,21 @@ between two digits, or starts with `"` or `{\rtf`. Spaces and tabs around a line
 - A reviewer's folder is recognized because it directly holds both a grades.csv and a file that's named
   like a copy. So one isn't recognized if it can't be listed, or lacks one of the two, as when its sheet
   was moved or its reviewer was dealt nothing.
+
+### Sheets and results
+
+- Some slips in a sheet are read as grades. If it's cut short in its last grade, a `10` becomes `1`. With a
+  ditto mark (`"`) on two rows, the first gets the second's code as its grade, and the second is reported
+  as missing.
+- If a sheet's header ends in a spare comma, as in `code,grade,`, a grade that's typed as `3,5` is read as
+  3, with no warning.
+- A repeat agrees if its two grades are the same in lower case. So `Whole` agrees with `whole`, but `GROSS`
+  doesn't with `groß`, nor `KIRIK` with `kırık`.
+- In the results, a cell that a spreadsheet would run as a formula gets a `'` in front. One can also go
+  inside a cell, after a comma, a semicolon, a tab or a line break. So the sample `5C,-20C/1.png` becomes
+  `5C,'-20C/1.png`, which matches neither the file nor the key.
+- A sample's name that isn't UTF-8 is changed in the key and the results, with no warning, so it names no
+  file. The checksum in the key still identifies the sample.
 
 ### Time and memory
 
