@@ -101,7 +101,7 @@ placebo/1.jpg,cy,MHXCLDBK,,chipped
 | `--labels FILE` | This file lists the revealing labels. A sample that has one in its bytes is held back. |
 | `--reviewers NAMES` | These are the reviewers' names, with commas between them. |
 | `--reviews N` | Each sample goes to this many different reviewers. |
-| `--repeats N` | Each reviewer gets this many of their samples a second time. It's 2 by default, and may be 0. |
+| `--repeats N` | Each reviewer gets this many of their samples a second time. It's 2 by default, and may be 0. The deal is refused if a reviewer has fewer samples than that. |
 | `--strip` | This takes the notes, such as dates and cameras, out of JPEG, PNG and TIFF pictures. |
 | `--pad` | This refuses samples that can't be padded to one size, where a deal would otherwise only warn. |
 | `--exact` | This copies any samples byte for byte, with no padding, and no warning of sizes or notes. It can't be given with `--strip` or `--pad`. |
