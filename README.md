@@ -342,8 +342,8 @@ reading anywhere, since a deal looks in every folder above those two.
 - Tests alone cover what joins the proved parts. They check that the deal uses the tree, the labels and
   the options that you gave, including `--strip`, that each set lands in its own reviewer's folder with
   its sheet, and that the saved key has all the rows.
-- The search finds a label in each spelling that this page and NOTES.md list, and a labeled file doesn't
-  stop the deal. The checks for labels above are only as good as that search.
+- The search finds a label in each spelling that NOTES.md lists and in XML's escapes, and a labeled file
+  doesn't stop the deal. The checks for labels above are only as good as that search.
 - A list of labels in the wrong form is refused, and so is a tree that is or holds a reviewer's folder.
 - Stripping keeps, drops and refuses what it should. Pictures that differ only in their notes are stripped
   to the same bytes, and the pixel data, colors and orientation stay. Those tests compare bytes, and
